@@ -1,0 +1,130 @@
+// Where the dancers stand, and which way they face.
+//
+// There are always eight places around the middle of the floor, with a dancer in each. A call can
+// only exchange two dancers, move everyone round, or change the shape that the places make. None of
+// those can put two dancers on one spot, so no call can, including one that's added later.
+import arrays
+import ./dancers { Dancer }
+import ./grid { Direction, Spot }
+
+// The shapes, with the numbers of their places. Two walls of the square step in to make the others.
+//
+//     square       wide         tall
+//     . 5 4 .      . . . .      . 5 4 .
+//     6 . . 3      6 5 4 3      . 6 3 .
+//     7 . . 2      7 0 1 2      . 7 2 .
+//     . 0 1 .      . . . .      . 0 1 .
+pub type Shape = square | wide | tall
+
+pub type Place = u8 where it < 8
+
+table spot_at(shape: Shape, place: Place) -> Spot {
+  :wide | 0 => Spot { column: 1, row: 2 }
+  :wide | 1 => Spot { column: 2, row: 2 }
+  :tall | 2 => Spot { column: 2, row: 2 }
+  :tall | 3 => Spot { column: 2, row: 1 }
+  :wide | 4 => Spot { column: 2, row: 1 }
+  :wide | 5 => Spot { column: 1, row: 1 }
+  :tall | 6 => Spot { column: 1, row: 1 }
+  :tall | 7 => Spot { column: 1, row: 2 }
+  _     | 0 => Spot { column: 1, row: 3 }
+  _     | 1 => Spot { column: 2, row: 3 }
+  _     | 2 => Spot { column: 3, row: 2 }
+  _     | 3 => Spot { column: 3, row: 1 }
+  _     | 4 => Spot { column: 2, row: 0 }
+  _     | 5 => Spot { column: 1, row: 0 }
+  _     | 6 => Spot { column: 0, row: 1 }
+  _     | 7 => Spot { column: 0, row: 2 }
+}
+
+// The direction from a place's wall toward the middle.
+pub table inward_from(place: Place) -> Direction {
+  0..=1 => :north
+  2..=3 => :west
+  4..=5 => :south
+  6..=7 => :east
+}
+
+// A number of places counterclockwise, or clockwise if it's negative.
+pub type Shift = Int where -8 < it < 8
+
+pub fn shifted(place: Place, shift: Shift) -> Place { Place((Int(place) + shift).floor_mod(8)) }
+
+// Both arrays are in the order of `Dancer.all`.
+pub type Floor { pub readonly shape: Shape, places: [Place; 8], facings: [Direction; 8] }
+  claim every i in 0..8 {
+    every j in 0..8 { i == j or @places[i] != @places[j] }
+  }
+
+// **No two dancers are on the same spot,** on any floor that the program can make.
+pub proof fn nobody_shares_a_spot(floor: Floor, one: Dancer, other: Dancer) {
+  claim one == other or floor.spot(one) != floor.spot(other)
+}
+
+pub fn Floor.home() -> Floor {
+  Floor {
+    shape: :square,
+    places: [0, 1, 2, 3, 4, 5, 6, 7],
+    facings: [:north, :north, :west, :west, :south, :south, :east, :east],
+  }
+}
+
+pub fn Floor.is_home(self) -> Bool { self == Floor.home() }
+
+pub fn Floor.place(self, dancer: Dancer) -> Place { @places[Int(dancer)] }
+
+pub fn Floor.spot(self, dancer: Dancer) -> Spot { spot_at(@shape, @place(dancer)) }
+
+pub fn Floor.facing(self, dancer: Dancer) -> Direction { @facings[Int(dancer)] }
+
+pub fn Floor.dancer_at(self, spot: Spot) -> Dancer? {
+  claim every dancer: Dancer { (result == some(dancer)) == (@spot(dancer) == spot) }
+
+  for dancer in Dancer.all {
+    if @spot(dancer) == spot { return dancer }
+  }
+
+  none
+}
+
+// Returns whoever is on the next spot in that direction.
+pub fn Floor.neighbor(self, dancer: Dancer, direction: Direction) -> Dancer? {
+  @dancer_at(try @spot(dancer).next(direction))
+}
+
+pub fn Floor.face(edit self, dancer: Dancer, direction: Direction) {
+  @facings[Int(dancer)] = direction
+}
+
+pub fn Floor.exchange(edit self, one: Dancer, other: Dancer) { @places.swap(Int(one), Int(other)) }
+
+pub fn Floor.move_round(edit self, shift: Shift) {
+  @places = arrays.map(@places, place => shifted(place, shift))
+}
+
+pub fn Floor.reshape(edit self, shape: Shape) { @shape = shape }
+
+table arrow(direction: Direction) -> Str {
+  :north => "^"
+  :east  => ">"
+  :south => "v"
+  :west  => "<"
+}
+
+// Draws the floor in plain text, with a line for each row of the grid.
+pub fn Floor.diagram(self) -> List<Text> {
+  var lines = List<Text>()
+  for row in 0..grid.size {
+    var line = ""
+    for column in 0..grid.size {
+      line += match @dancer_at(Spot { column, row }) {
+        some(dancer) => "{dancer.letter}{arrow(@facing(dancer))} "
+        none => ".  "
+      }
+    }
+
+    lines.push(line.trim_end())
+  }
+
+  lines
+}
