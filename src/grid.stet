@@ -20,6 +20,8 @@ pub type Coordinate = Int where 0 <= it < size
 // Columns are counted from the west, and rows from the north.
 pub data Spot { column: Coordinate, row: Coordinate }
 
+pub fn Spot.is_central(self) -> Bool { @column is 1..=2 and @row is 1..=2 }
+
 // Returns none at the edge of the floor.
 pub fn Spot.next(self, direction: Direction) -> Spot? {
   Spot {

@@ -1,0 +1,32 @@
+// Lets tests set up a floor by drawing it.
+import ./dancers { Dancer }
+import ./floor { Floor }
+import ./grid { Direction, Spot }
+
+// The rows are as `Floor.diagram` draws them, with a slash between each and the next.
+pub fn sketch(floor: Floor) -> Text {
+  floor.diagram().map(line => line.words().list().join(" ")).join(" / ")
+}
+
+pub fn floor_of(drawn: Str) -> Floor {
+  cells = drawn.words().filter(word => word != "/")
+  var floor = Floor.home()
+  floor.reshape(if cells[5] == "." { :square } else if cells[1] == "." { :wide } else { :tall })
+  for at, cell in cells {
+    dancer = Dancer.all.first_where(one => cell.starts_with(one.letter)) else continue
+    holder = floor.dancer_at(Spot { column: at % 4, row: at / 4 }) else panic("no such shape")
+    floor.exchange(dancer, holder)
+    floor.face(dancer, Direction.all["^>v<".bytes.find(cell[1]) else panic("no such arrow")])
+  }
+
+  expect sketch(floor) == drawn
+  floor
+}
+
+pub const home = ". cv Cv . / D> . . b< / d> . . B< / . A^ a^ ."
+pub const facing_lines = ". . . . / dv Dv cv Cv / A^ a^ B^ b^ / . . . ."
+pub const lines_facing_out = ". . . . / A^ a^ B^ b^ / dv Dv cv Cv / . . . ."
+pub const waves = ". . . . / d^ Dv c^ Cv / A^ av B^ bv / . . . ."
+
+// After heads square through, everyone faces their corner.
+pub const corner_box = ". . . . / D> a< C> b< / d> A< c> B< / . . . ."

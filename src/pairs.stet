@@ -1,0 +1,92 @@
+// Who is called, and who each of them dances with. Finding the pairs is also what checks that the
+// dancers are positioned for a call.
+import ./dancers { Dancer }
+import ./floor { Floor }
+import ./grid { Direction }
+import ./refusal { Refusal }
+
+pub type Who = everyone | heads | sides | centers | ends | boys | girls
+
+pub fn Who.includes(self, floor: Floor, dancer: Dancer) -> Bool {
+  match self {
+    :everyone => true
+    :heads => dancer.is_head()
+    :sides => not dancer.is_head()
+    :centers => floor.spot(dancer).is_central()
+    :ends => not floor.spot(dancer).is_central()
+    :boys => dancer.is_boy
+    :girls => not dancer.is_boy
+  }
+}
+
+pub type Pair = (Dancer, Dancer)
+
+// Returns whoever is face to face with the dancer, on the next spot.
+pub fn opposite_of(floor: Floor, dancer: Dancer) -> Dancer? {
+  ahead = try floor.neighbor(dancer, floor.facing(dancer))
+  if floor.facing(ahead) == floor.facing(dancer).opposite { ahead } else { none }
+}
+
+// Pairs up called dancers who are face to face.
+pub fn facing(floor: Floor, who: Who) -> List<Pair> {
+  var found = List<Pair>()
+  for dancer in Dancer.all {
+    if not who.includes(floor, dancer) { continue }
+    other = opposite_of(floor, dancer) else fail Refusal.facing_nobody(dancer)
+    if not who.includes(floor, other) { fail Refusal.facing_nobody(dancer) }
+    if Int(dancer) < Int(other) { found.push((dancer, other)) }
+  }
+
+  found
+}
+
+// Counts the called dancers on one side of a dancer's line, and finds the nearest. The line ends at
+// a gap, or at someone who is turned sideways to it.
+fn look_along(floor: Floor, who: Who, dancer: Dancer, side: Direction) -> (Int, Dancer?) {
+  var count = 0, nearest: Dancer? = none, reached = dancer
+  for _ in 1..grid.size {
+    next = floor.neighbor(reached, side) else break
+    if floor.facing(next).is_parallel_to(side) { break }
+    reached = next
+    if who.includes(floor, next) {
+      count += 1
+      if nearest is none { nearest = next }
+    }
+  }
+
+  (count, nearest)
+}
+
+// Pairs off the called dancers in each line, starting from its end. They may face opposite ways,
+// and have others between them.
+pub fn in_line(floor: Floor, who: Who) -> List<Pair> {
+  var found = List<Pair>()
+  for dancer in Dancer.all {
+    if not who.includes(floor, dancer) { continue }
+    along: Direction = if floor.facing(dancer).is_parallel_to(:north) { :east } else { :south }
+    (earlier, _) = look_along(floor, who, dancer, along.opposite)
+    if earlier % 2 == 1 { continue }
+    (_, some(other)) = look_along(floor, who, dancer, along) else fail Refusal.nobody_beside(dancer)
+    found.push((dancer, other))
+  }
+
+  found
+}
+
+// Pairs up called dancers who are side by side and face the same way. The one on the left is first.
+pub fn couples(floor: Floor, who: Who) -> List<Pair> {
+  var found = in_line(floor, who)
+  for edit pair in found {
+    (one, other) = pair
+    if is_couple(floor, one, other) { continue }
+    if not is_couple(floor, other, one) { fail Refusal.not_a_couple(one, other) }
+    pair = (other, one)
+  }
+
+  found
+}
+
+fn is_couple(floor: Floor, left: Dancer, right: Dancer) -> Bool {
+  floor.facing(left) == floor.facing(right)
+    and floor.neighbor(left, floor.facing(left).right) == right
+}
