@@ -1,23 +1,33 @@
 // The calls, and how each is explained on the screen.
 import ./pairs { Who }
 
-pub table Figure | title: Str {
-  pass_through   | "pass through"
-  dosado         | "dosado"
-  star_through   | "star through"
-  trade          | "trade"
-  half_sashay    | "half sashay"
-  turn_back      | "turn back"
+pub table Figure         | title: Str               | takes_all_eight: Bool {
+  pass_through           | "pass through"           | false
+  dosado                 | "dosado"                 | false
+  star_through           | "star through"           | false
+  square_through         | "square through"         | false
+  right_and_left_through | "right and left through" | false
+  ladies_chain           | "ladies chain"           | false
+  bend_the_line          | "bend the line"          | true
+  trade_by               | "trade by"               | true
+  trade                  | "trade"                  | false
+  half_sashay            | "half sashay"            | false
+  turn_back              | "turn back"              | false
 }
 
 // Each says where the figure starts from, and then what the dancers do.
 pub table explanation(figure: Figure) -> Str {
-  :pass_through => "Face to face: walk past each other by the right shoulder, and end back to back."
-  :dosado       => "Face to face: go round each other without turning, and end where you began."
-  :star_through => "A boy facing a girl: pass, he turns right and she left, to end side by side."
-  :trade        => "Two in a line: walk a half circle into each other's spots, ending turned around."
-  :half_sashay  => "A couple: slide sideways into each other's spots, without turning."
-  :turn_back    => "Anyone: turn around on the spot."
+  :pass_through           => "Face to face: walk past each other by the right shoulder, and end back to back."
+  :dosado                 => "Face to face: go round each other without turning, and end where you began."
+  :star_through           => "A boy facing a girl: pass, he turns right and she left, to end side by side."
+  :square_through         => "Facing couples: pass four times round the box, turning in between but not after the last. From a square, call heads or sides."
+  :right_and_left_through => "Facing couples, girls on the right: pass through, then wheel around as couples to face each other again."
+  :ladies_chain           => "Facing couples, girls on the right: the girls change spots. If you call everyone in a square, all four cross over."
+  :bend_the_line          => "Lines of four: each couple wheels a quarter turn, to face the other couple of its line."
+  :trade_by               => "Centers facing, ends behind them facing out: the centers pass through while the ends trade."
+  :trade                  => "Two in a line: walk a half circle into each other's spots, ending turned around."
+  :half_sashay            => "A couple: slide sideways into each other's spots, without turning."
+  :turn_back              => "Anyone: turn around on the spot."
 }
 
 pub data Call { who: Who = :everyone, figure: Figure }

@@ -1,11 +1,12 @@
 // What each call does to the floor, beat by beat.
 import ./calls { Call }
 import ./dancers { Dancer }
-import ./floor { Floor, inward_from }
+import ./floor { Floor }
+import ./formations { faces_in, faces_lengthwise, faces_middle, is_in_lines }
 import ./pairs { Pair, Who }
 import ./refusal { Refusal }
 
-part figures_for_two
+part figures_for_two, figures_for_couples
 
 // Which way dancers swerve from the straight path, to get round each other.
 pub type Swerve = straight | left | right
@@ -18,6 +19,7 @@ pub type Routine { pub readonly floor: Floor, pub readonly beats: List<Beat> = [
 
 // Fails with a Refusal if the dancers aren't positioned for the call.
 pub fn perform(floor: Floor, call: Call) -> Routine {
+  if call.figure.takes_all_eight and call.who is not :everyone { fail Refusal.takes_all_eight }
   if floor.shape is :square and call.who is :centers | :ends { fail Refusal.no_centers }
 
   var routine = Routine { floor }
@@ -25,6 +27,11 @@ pub fn perform(floor: Floor, call: Call) -> Routine {
     :pass_through => routine.pass_through(call.who)
     :dosado => routine.dosado(call.who)
     :star_through => routine.star_through(call.who)
+    :square_through => routine.square_through(call.who)
+    :right_and_left_through => routine.right_and_left_through(call.who)
+    :ladies_chain => routine.ladies_chain(call.who)
+    :bend_the_line => routine.bend_the_line()
+    :trade_by => routine.trade_by()
     :trade => routine.trade(call.who)
     :half_sashay => routine.half_sashay(call.who)
     :turn_back => routine.turn_back(call.who)
@@ -53,29 +60,32 @@ fn Routine.wheel(edit self, movers: [Pair]) {
   }
 }
 
-fn faces_in(floor: Floor, dancer: Dancer) -> Bool {
-  floor.facing(dancer) == inward_from(floor.place(dancer))
-}
-
-// Returns the called dancers who are face to face. If they face across the square, they step in to
-// meet first.
-fn Routine.meet(edit self, who: Who) -> List<Pair> {
-  if @floor.shape is :square {
-    called = Dancer.all.filter(dancer => who.includes(@floor, dancer))
-    if called.all(dancer => faces_in(@floor, dancer)) {
-      north_or_south = called.count(dancer => @floor.facing(dancer).is_parallel_to(:north))
-      if 0 < north_or_south < called.size { fail Refusal.would_collide }
-      @floor.reshape(if north_or_south > 0 { :wide } else { :tall })
-      @end_beat(:straight)
-    }
+fn Routine.face_each_other(edit self, movers: [Pair]) {
+  for (one, other) in movers {
+    toward_other = @floor.spot(one).direction_to(@floor.spot(other))
+    @floor.face(one, toward_other)
+    @floor.face(other, toward_other.opposite)
   }
 
-  pairs.facing(@floor, who)
+  @end_beat(:straight)
 }
 
-// Whether a dancer faces the long way of a floor that's wide or tall.
-fn faces_lengthwise(floor: Floor, dancer: Dancer) -> Bool {
-  floor.facing(dancer).is_parallel_to(if floor.shape is :wide { :east } else { :north })
+// If the called dancers face across the square, they step into the middle.
+fn Routine.step_in(edit self, who: Who) {
+  if @floor.shape is not :square { return }
+  called = Dancer.all.filter(dancer => who.includes(@floor, dancer))
+  if not called.all(dancer => faces_in(@floor, dancer)) { return }
+
+  north_or_south = called.count(dancer => @floor.facing(dancer).is_parallel_to(:north))
+  if 0 < north_or_south < called.size { fail Refusal.would_collide }
+  @floor.reshape(if north_or_south > 0 { :wide } else { :tall })
+  @end_beat(:straight)
+}
+
+// Returns the called dancers in facing pairs, once they've stepped in.
+fn Routine.meet(edit self, who: Who) -> List<Pair> {
+  @step_in(who)
+  pairs.facing(@floor, who)
 }
 
 // If the centers have finished sideways to the ends, they step out to the two empty walls.
@@ -86,5 +96,11 @@ fn Routine.square_up(edit self) {
   ) {
     @floor.reshape(:square)
     @end_beat(:straight)
+  }
+}
+
+fn check_all_face_in(floor: Floor) {
+  for dancer in Dancer.all {
+    if not faces_in(floor, dancer) { fail Refusal.not_facing_in(dancer) }
   }
 }

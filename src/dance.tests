@@ -40,3 +40,44 @@ test "half sashay" {
 test "turn back" {
   expect danced(home, :girls, :turn_back) == ". c^ Cv . / D> . . b> / d< . . B< / . A^ av ."
 }
+
+test "square through" {
+  expect danced(home, :heads, :square_through) == corner_box
+  expect danced(facing_lines, :ends, :square_through) fails :not_a_couple(:boy_a, :girl_b)
+}
+
+test "right and left through" {
+  expect danced(home, :heads, :right_and_left_through)
+    == ". av Av . / D> . . b< / d> . . B< / . C^ c^ ."
+  sashayed = danced(home, :heads, :half_sashay)
+  expect danced(sashayed, :heads, :right_and_left_through) fails :girl_not_on_right(:girl_a, :boy_a)
+}
+
+test "ladies chain, for two and for four" {
+  expect danced(home, :heads, :ladies_chain) == ". av Cv . / D> . . b< / d> . . B< / . A^ c^ ."
+  expect danced(home, :everyone, :ladies_chain) == ". av Cv . / D> . . d< / b> . . B< / . A^ c^ ."
+  expect danced(facing_lines, :everyone, :ladies_chain)
+    == ". . . . / av Dv bv Cv / A^ d^ B^ c^ / . . . ."
+  expect danced(lines_facing_out, :everyone, :ladies_chain) fails :facing_nobody(:boy_a)
+}
+
+test "bend the line, from lines that face in and out" {
+  expect danced(facing_lines, :everyone, :bend_the_line)
+    == ". D> c< . / . d> C< . / . A> b< . / . a> B< ."
+  expect danced(lines_facing_out, :everyone, :bend_the_line)
+    == ". A> b< . / . a> B< . / . D> c< . / . d> C< ."
+  expect danced(each(home, corner_box), :everyone, :bend_the_line) fails :not_in_lines
+  expect danced(facing_lines, :heads, :bend_the_line) fails :takes_all_eight
+}
+
+test "trade by" {
+  passed = danced(corner_box, :everyone, :pass_through)
+  expect danced(passed, :everyone, :trade_by) == ". . . . / A> b< D> a< / c> B< d> C< / . . . ."
+  expect danced(corner_box, :everyone, :trade_by) fails :not_trade_by(:boy_a)
+}
+
+test "centers who finish sideways to the ends step back out to the square" {
+  in_the_middle = danced(home, :heads, :star_through)
+  expect danced(in_the_middle, each(:heads, :centers), :star_through)
+    == danced(home, :heads, :right_and_left_through)
+}

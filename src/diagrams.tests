@@ -29,4 +29,4 @@ pub const lines_facing_out = ". . . . / A^ a^ B^ b^ / dv Dv cv Cv / . . . ."
 pub const waves = ". . . . / d^ Dv c^ Cv / A^ av B^ bv / . . . ."
 
 // After heads square through, everyone faces their corner.
-pub const corner_box = ". . . . / D> a< C> b< / d> A< c> B< / . . . ."
+pub const corner_box = ". . . . / D> c< C> b< / d> A< a> B< / . . . ."

@@ -40,6 +40,16 @@ pub fn Spot.distance_to(self, other: Spot, direction: Direction) -> Int {
   }
 }
 
+// The direction that leads most directly to `other`. On a diagonal, that's east or west.
+pub fn Spot.direction_to(self, other: Spot) -> Direction {
+  (east, south) = (@distance_to(other, :east), @distance_to(other, :south))
+  if east.abs() >= south.abs() {
+    return if east > 0 { :east } else { :west }
+  }
+
+  if south > 0 { :south } else { :north }
+}
+
 expect Spot { column: 1, row: 3 }.next(:north) == Spot { column: 1, row: 2 }
 expect Spot { column: 1, row: 3 }.next(:south) is none
 

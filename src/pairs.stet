@@ -21,10 +21,15 @@ pub fn Who.includes(self, floor: Floor, dancer: Dancer) -> Bool {
 
 pub type Pair = (Dancer, Dancer)
 
-// Returns whoever is face to face with the dancer, on the next spot.
-pub fn opposite_of(floor: Floor, dancer: Dancer) -> Dancer? {
-  ahead = try floor.neighbor(dancer, floor.facing(dancer))
-  if floor.facing(ahead) == floor.facing(dancer).opposite { ahead } else { none }
+// Returns the called dancer who is face to face with this one, on the next spot.
+pub fn opposite_of(floor: Floor, who: Who, dancer: Dancer) -> Dancer {
+  if floor.neighbor(dancer, floor.facing(dancer)) is some(ahead)
+      and floor.facing(ahead) == floor.facing(dancer).opposite
+      and who.includes(floor, ahead) {
+    return ahead
+  }
+
+  fail Refusal.facing_nobody(dancer)
 }
 
 // Pairs up called dancers who are face to face.
@@ -32,8 +37,7 @@ pub fn facing(floor: Floor, who: Who) -> List<Pair> {
   var found = List<Pair>()
   for dancer in Dancer.all {
     if not who.includes(floor, dancer) { continue }
-    other = opposite_of(floor, dancer) else fail Refusal.facing_nobody(dancer)
-    if not who.includes(floor, other) { fail Refusal.facing_nobody(dancer) }
+    other = opposite_of(floor, who, dancer)
     if Int(dancer) < Int(other) { found.push((dancer, other)) }
   }
 

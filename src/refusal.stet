@@ -2,17 +2,23 @@
 import ./dancers { Dancer }
 
 pub type Refusal =
+  | takes_all_eight
   | no_centers
   | would_collide
   | facing_nobody(Dancer)
   | nobody_beside(Dancer)
   | not_a_couple(Dancer, Dancer)
   | not_boy_and_girl(Dancer, Dancer)
+  | girl_not_on_right(Dancer, Dancer)
+  | not_facing_in(Dancer)
+  | not_in_lines
+  | not_trade_by(Dancer)
 
 pub fn Refusal.reason(self) -> Text {
   claim not result.is_empty()
 
   match self {
+    :takes_all_eight => "That call takes all eight dancers, so don't say who."
     :no_centers => "A square has no centers or ends. Call the heads or the sides."
     :would_collide => "All four walls would collide in the middle. Call just two that face each other, such as the heads."
     :facing_nobody(dancer) => "{dancer.badge()} isn't face to face with anyone who was called."
@@ -21,5 +27,10 @@ pub fn Refusal.reason(self) -> Text {
       "{one.badge()} and {other.badge()} aren't side by side, facing the same way."
     :not_boy_and_girl(one, other) =>
       "It takes a boy facing a girl, but {one.badge()} is facing {other.badge()}."
+    :girl_not_on_right(left, right) =>
+      "Each boy needs a girl on his right, but {left.badge()} has {right.badge()} there."
+    :not_facing_in(dancer) => "{dancer.badge()} isn't facing in."
+    :not_in_lines => "The dancers aren't shoulder to shoulder in two lines of four."
+    :not_trade_by(dancer) => "The centers must face each other, with the ends behind them facing out. {dancer.badge()} faces the wrong way."
   }
 }

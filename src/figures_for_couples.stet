@@ -1,0 +1,89 @@
+// The figures that couples dance with other couples.
+part of dance
+
+fn Routine.square_through(edit self, who: Who) {
+  opposites = @meet(who)
+  couples = pairs.couples(@floor, who)
+  @pass(opposites)
+  @face_each_other(couples)
+  @pass(couples)
+  @face_each_other(opposites)
+  @pass(opposites)
+  @face_each_other(couples)
+  @pass(couples)
+}
+
+// A courtesy turn needs each girl on a boy's right. The boy is first in each pair.
+fn normal_couples(floor: Floor, who: Who) -> List<Pair> {
+  couples = pairs.couples(floor, who)
+  for (left, right) in couples {
+    if not left.is_boy or right.is_boy { fail Refusal.girl_not_on_right(left, right) }
+  }
+
+  couples
+}
+
+fn Routine.right_and_left_through(edit self, who: Who) {
+  opposites = @meet(who)
+  couples = normal_couples(@floor, who)
+  @pass(opposites)
+  @wheel(couples)
+  @end_beat(:right)
+}
+
+fn Routine.ladies_chain(edit self, who: Who) {
+  if @floor.shape is :square and who is :everyone { return @four_ladies_chain() }
+
+  @step_in(who)
+  var girls = List<Pair>()
+  for (boy, girl) in normal_couples(@floor, who) {
+    other_girl = pairs.opposite_of(@floor, who, boy)
+    if Int(girl) < Int(other_girl) { girls.push((girl, other_girl)) }
+  }
+
+  @wheel(girls)
+  @end_beat(:left)
+}
+
+fn Routine.four_ladies_chain(edit self) {
+  check_all_face_in(@floor)
+  couples = normal_couples(@floor, :everyone)
+  var girls = List<Pair>()
+  for (_, girl) in couples {
+    for (_, other_girl) in couples {
+      if @floor.place(other_girl) == @floor.place(girl) + 4 { girls.push((girl, other_girl)) }
+    }
+  }
+
+  @wheel(girls)
+  @end_beat(:left)
+}
+
+fn Routine.bend_the_line(edit self) {
+  if not is_in_lines(@floor) { fail Refusal.not_in_lines }
+
+  for (left, right) in pairs.couples(@floor, :everyone) {
+    (center, end) = if @floor.spot(left).is_central() { (left, right) } else { (right, left) }
+    toward_center = @floor.spot(end).direction_to(@floor.spot(center))
+
+    // The end walks forward and the center backs up, so an end who faced out stays an end.
+    if not faces_in(@floor, center) { @floor.exchange(center, end) }
+    @floor.face(center, toward_center)
+    @floor.face(end, toward_center)
+  }
+
+  @floor.reshape(if @floor.shape is :wide { :tall } else { :wide })
+  @end_beat(:straight)
+}
+
+fn Routine.trade_by(edit self) {
+  if @floor.shape is :square { fail Refusal.no_centers }
+  for dancer in Dancer.all {
+    is_center = @floor.spot(dancer).is_central()
+    is_ready = faces_lengthwise(@floor, dancer) and faces_middle(@floor, dancer) == is_center
+    if not is_ready { fail Refusal.not_trade_by(dancer) }
+  }
+
+  @wheel(pairs.couples(@floor, :ends))
+  @pass(pairs.facing(@floor, :centers))
+}

@@ -1,0 +1,24 @@
+// How the dancers stand as a whole set.
+import ./dancers { Dancer }
+import ./floor { Floor, inward_from }
+
+// Whether a dancer faces straight away from the wall that their place belongs to.
+pub fn faces_in(floor: Floor, dancer: Dancer) -> Bool {
+  floor.facing(dancer) == inward_from(floor.place(dancer))
+}
+
+// Whether more of the floor is in front of a dancer than behind.
+pub fn faces_middle(floor: Floor, dancer: Dancer) -> Bool {
+  facing = floor.facing(dancer)
+  floor.spot(dancer).next(facing) is some(ahead) and ahead.next(facing) is not none
+}
+
+// Whether a dancer faces the long way of a floor that's wide or tall.
+pub fn faces_lengthwise(floor: Floor, dancer: Dancer) -> Bool {
+  floor.facing(dancer).is_parallel_to(if floor.shape is :wide { :east } else { :north })
+}
+
+// Whether the dancers are shoulder to shoulder in two rows of four.
+pub fn is_in_lines(floor: Floor) -> Bool {
+  floor.shape is not :square and not Dancer.all.any(dancer => faces_lengthwise(floor, dancer))
+}
