@@ -2,6 +2,11 @@
 import ./pairs { Who }
 
 pub table Figure         | title: Str               | takes_all_eight: Bool {
+  circle_left            | "circle left"            | true
+  circle_right           | "circle right"           | true
+  allemande_left         | "allemande left"         | true
+  right_and_left_grand   | "right and left grand"   | true
+  promenade              | "promenade"              | true
   pass_through           | "pass through"           | false
   dosado                 | "dosado"                 | false
   star_through           | "star through"           | false
@@ -17,6 +22,11 @@ pub table Figure         | title: Str               | takes_all_eight: Bool {
 
 // Each says where the figure starts from, and then what the dancers do.
 pub table explanation(figure: Figure) -> Str {
+  :circle_left            => "A square or facing lines: all join hands and go clockwise to the next wall, ending in a square."
+  :circle_right           => "A square or facing lines: all join hands and go counterclockwise to the next wall, ending in a square."
+  :allemande_left         => "Each boy's corner, the next dancer clockwise, is a girl: turn her by the left arm, and face the next girl, in a square."
+  :right_and_left_grand   => "After allemande left: weave past four dancers, to meet the same one again at the opposite wall."
+  :promenade              => "A square, all with their own partners, and A, B, C, D running counterclockwise: walk round to home."
   :pass_through           => "Face to face: walk past each other by the right shoulder, and end back to back."
   :dosado                 => "Face to face: go round each other without turning, and end where you began."
   :star_through           => "A boy facing a girl: pass, he turns right and she left, to end side by side."

@@ -1,12 +1,13 @@
 // What each call does to the floor, beat by beat.
 import ./calls { Call }
-import ./dancers { Dancer }
-import ./floor { Floor }
-import ./formations { faces_in, faces_lengthwise, faces_middle, is_in_lines }
+import ./dancers { Dancer, partners }
+import ./floor { Floor, Shift, inward_from, shifted }
+import ./formations { faces_in, faces_lengthwise, faces_middle, faces_out, is_in_lines }
+import ./grid { Direction }
 import ./pairs { Pair, Who }
 import ./refusal { Refusal }
 
-part figures_for_two, figures_for_couples
+part figures_for_two, figures_for_couples, figures_for_eight
 
 // Which way dancers swerve from the straight path, to get round each other.
 pub type Swerve = straight | left | right
@@ -24,6 +25,11 @@ pub fn perform(floor: Floor, call: Call) -> Routine {
 
   var routine = Routine { floor }
   match call.figure {
+    :circle_left => routine.circle(-1)
+    :circle_right => routine.circle(1)
+    :allemande_left => routine.allemande_left()
+    :right_and_left_grand => routine.right_and_left_grand()
+    :promenade => routine.promenade()
     :pass_through => routine.pass_through(call.who)
     :dosado => routine.dosado(call.who)
     :star_through => routine.star_through(call.who)

@@ -81,3 +81,52 @@ test "centers who finish sideways to the ends step back out to the square" {
   expect danced(in_the_middle, each(:heads, :centers), :star_through)
     == danced(home, :heads, :right_and_left_through)
 }
+
+test "a circle stops at the next wall" {
+  expect danced(home, :everyone, :circle_left) == ". dv Dv . / A> . . c< / a> . . C< / . B^ b^ ."
+  expect danced(home, :everyone, :circle_right) == ". bv Bv . / C> . . a< / c> . . A< / . D^ d^ ."
+  expect danced(facing_lines, :everyone, :circle_right) == home
+  expect danced(lines_facing_out, :everyone, :circle_left) fails :not_facing_in(:boy_a)
+  expect danced(corner_box, :everyone, :circle_left) fails :no_ring
+}
+
+const facing_partners = ". c> C< . / Dv . . bv / d^ . . B^ / . A> a< ."
+
+test "allemande left" {
+  expect danced(each(home, corner_box, facing_lines), :everyone, :allemande_left) == facing_partners
+  expect danced(facing_partners, :everyone, :allemande_left) fails :back_to(:boy_a, :girl_d)
+  sashayed = danced(home, :sides, :half_sashay)
+  expect danced(sashayed, :everyone, :allemande_left) fails :corner_is_boy(:boy_a, :boy_d)
+}
+
+test "right and left grand" {
+  expect danced(facing_partners, :everyone, :right_and_left_grand)
+    == ". a> A< . / Bv . . dv / b^ . . D^ / . C> c< ."
+  expect danced(home, :everyone, :right_and_left_grand) fails :not_facing_round(:boy_a)
+}
+
+test "promenade takes partners home, if they're in order" {
+  expect danced(danced(home, :everyone, each(:circle_left, :circle_right)), :everyone, :promenade)
+    == home
+  expect danced(facing_partners, :everyone, :promenade) == home
+  expect danced(corner_box, :everyone, :promenade) fails :not_in_square
+  expect danced(danced(home, :sides, :ladies_chain), :everyone, :promenade) fails :not_with_partner(
+    :boy_b, :girl_b,
+  )
+  expect danced(
+    danced(home, :heads, :right_and_left_through),
+    :everyone,
+    :promenade,
+  ) fails :out_of_order
+}
+
+test "the chicken plucker, which every caller learns, comes back to the corner" {
+  var floor: Text = corner_box
+  for _ in 0..2 {
+    for figure in [Figure.right_and_left_through, :pass_through, :trade_by] {
+      floor = danced(floor, :everyone, figure)
+    }
+  }
+
+  expect floor == corner_box
+}

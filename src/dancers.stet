@@ -20,3 +20,11 @@ pub fn Dancer.is_head(self) -> Bool { @couple is :a | :c }
 pub fn Dancer.badge(self) -> Text {
   if @is_boy { "[{@letter}]" } else { "({@letter})" }
 }
+
+// Each boy with his own girl.
+pub const partners: [(Dancer, Dancer); 4] = [
+  (:boy_a, :girl_a),
+  (:boy_b, :girl_b),
+  (:boy_c, :girl_c),
+  (:boy_d, :girl_d),
+]

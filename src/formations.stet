@@ -13,6 +13,12 @@ pub fn faces_middle(floor: Floor, dancer: Dancer) -> Bool {
   floor.spot(dancer).next(facing) is some(ahead) and ahead.next(facing) is not none
 }
 
+// Whether a dancer in a square or in lines has their back to the rest of the set.
+pub fn faces_out(floor: Floor, dancer: Dancer) -> Bool {
+  if floor.shape is not :square { return not faces_middle(floor, dancer) }
+  floor.facing(dancer) == inward_from(floor.place(dancer)).opposite
+}
+
 // Whether a dancer faces the long way of a floor that's wide or tall.
 pub fn faces_lengthwise(floor: Floor, dancer: Dancer) -> Bool {
   floor.facing(dancer).is_parallel_to(if floor.shape is :wide { :east } else { :north })

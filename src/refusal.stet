@@ -13,6 +13,13 @@ pub type Refusal =
   | not_facing_in(Dancer)
   | not_in_lines
   | not_trade_by(Dancer)
+  | no_ring
+  | not_in_square
+  | corner_is_boy(Dancer, Dancer)
+  | back_to(Dancer, Dancer)
+  | not_facing_round(Dancer)
+  | not_with_partner(Dancer, Dancer)
+  | out_of_order
 
 pub fn Refusal.reason(self) -> Text {
   claim not result.is_empty()
@@ -32,5 +39,13 @@ pub fn Refusal.reason(self) -> Text {
     :not_facing_in(dancer) => "{dancer.badge()} isn't facing in."
     :not_in_lines => "The dancers aren't shoulder to shoulder in two lines of four."
     :not_trade_by(dancer) => "The centers must face each other, with the ends behind them facing out. {dancer.badge()} faces the wrong way."
+    :no_ring => "All eight can join hands only from a square or from facing lines."
+    :not_in_square => "The dancers aren't in a square. Allemande left or a circle would make one."
+    :corner_is_boy(boy, corner) =>
+      "The next dancer clockwise from {boy.badge()} has to be a girl, but it's {corner.badge()}."
+    :back_to(dancer, other) => "{dancer.badge()} is turned away from {other.badge()}."
+    :not_facing_round(dancer) => "Boys must face counterclockwise and girls clockwise, as after allemande left. {dancer.badge()} doesn't."
+    :not_with_partner(boy, girl) => "{boy.badge()} needs his own partner {girl.badge()} at his wall, on the side where she stands at home."
+    :out_of_order => "The couples are out of order. They must run A, B, C, D counterclockwise."
   }
 }
