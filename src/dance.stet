@@ -47,6 +47,12 @@ pub fn perform(floor: Floor, call: Call) -> Routine {
   routine
 }
 
+// Where the call leaves the dancers, or none if it's refused.
+pub fn after(floor: Floor, call: Call) -> Floor? {
+  routine = perform(floor, call) catch _ { return none }
+  routine.floor
+}
+
 fn Routine.end_beat(edit self, swerve: Swerve) { @beats.push(Beat { floor: @floor, swerve }) }
 
 fn Routine.exchange(edit self, movers: [Pair]) {
