@@ -3,7 +3,7 @@
 ## Open questions
 - SPEC.md names only circle left and pass through. The set here is sixteen beginners' calls, with none that is danced from waves. Is that the right set?
 - A real caller says how far to circle. Here a circle always stops at the next wall.
-- Some callers use "heads" for whoever stands at the head walls. Here it always means couples A and C, so they can't step into the middle of the square while they stand with side partners.
+- Some callers use "heads" for whoever stands at the head walls. Here it means couples A and C, and in a square, boys A and C with whoever shares their walls.
 
 ## Rules that must always hold
 1. No two dancers finish a call on the same spot, and nobody leaves the floor.

@@ -10,13 +10,21 @@ pub type Who = everyone | heads | sides | centers | ends | boys | girls
 pub fn Who.includes(self, floor: Floor, dancer: Dancer) -> Bool {
   match self {
     :everyone => true
-    :heads => dancer.is_head()
-    :sides => not dancer.is_head()
+    :heads => counts_as_head(floor, dancer)
+    :sides => not counts_as_head(floor, dancer)
     :centers => floor.spot(dancer).is_central()
     :ends => not floor.spot(dancer).is_central()
     :boys => dancer.is_boy
     :girls => not dancer.is_boy
   }
+}
+
+// In a square, whoever shares a wall with boy A or boy C is a head. Otherwise, with a head and a
+// side at every wall, no call could part them, and there might be no way home.
+fn counts_as_head(floor: Floor, dancer: Dancer) -> Bool {
+  if floor.shape is not :square { return dancer.is_head() }
+  wall = floor.place(dancer) / 2
+  wall == floor.place(:boy_a) / 2 or wall == floor.place(:boy_c) / 2
 }
 
 pub type Pair = (Dancer, Dancer)

@@ -27,3 +27,9 @@ test "a couple stands side by side and faces one way" {
   expect couples(floor_of(waves), :everyone) fails :not_a_couple(:boy_a, :girl_a)
   expect couples(floor_of(facing_lines), :boys) fails :not_a_couple(:boy_a, :boy_b)
 }
+
+test "in a square, the heads are whoever stand with boys A and C" {
+  mixed = floor_of(". Cv bv . / D> . . a< / c> . . B< / . d^ A^ .")
+  expect letters(couples(mixed, :heads)) == "bC dA"
+  expect letters(couples(mixed, :sides)) == "Ba Dc"
+}
