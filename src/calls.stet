@@ -45,3 +45,7 @@ pub data Call { who: Who = :everyone, figure: Figure }
 pub fn Call.words(self) -> Text {
   if @who is :everyone { @figure.title } else { "{@who.name} {@figure.title}" }
 }
+
+// Calls for everyone come first, so a search prefers them.
+pub const all_calls: List<Call> =
+  Who.all.flat_map(who => Figure.all.map(figure => Call { who, figure }))

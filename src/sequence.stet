@@ -45,3 +45,11 @@ pub fn Sequence.undo(edit self) -> Call? {
   @floor = floor
   undone
 }
+
+// Returns a longer sequence, or none if the call is refused.
+pub fn Sequence.followed_by(self, call: Call) -> Sequence? {
+  claim if result is some(longer) { longer.start == @start }
+
+  floor = try dance.after(@floor, call)
+  Sequence { start: @start, calls: @calls + [call], floor }
+}

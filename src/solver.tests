@@ -1,0 +1,34 @@
+import ./diagrams { corner_box, floor_of }
+import ./reachable { reachable_floors }
+
+fn way_in_words(start: Floor) -> Text? {
+  way = try way_home(start)
+  way.map(call => call.words()).join(", ")
+}
+
+expect way_in_words(Floor.home()) == ""
+expect way_in_words(floor_of(corner_box)) == "allemande left, promenade"
+
+test "every position has a way home, and the search finds the shortest" {
+  set_time_limit(120s)
+
+  // This works backward from home, where the search works forward.
+  sources = reachable_floors()
+  var reached = Set.of([Floor.home()]), farthest: List<Floor> = [Floor.home()], distance = 0
+  while farthest.last() is some(sample) {
+    expect way_home(sample)?.size == distance
+    var farther = List<Floor>()
+    for to in farthest {
+      for from in sources.get(to) else panic("it was reached") {
+        if not reached.has(from) { farther.push(from) }
+        reached.add(from)
+      }
+    }
+
+    farthest = farther
+    distance += 1
+  }
+
+  expect reached.size == sources.size
+  expect sources.size == 31_232
+}
