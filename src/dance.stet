@@ -82,22 +82,18 @@ fn Routine.face_each_other(edit self, movers: [Pair]) {
   @end_beat(:straight)
 }
 
-// If the called dancers face across the square, they step into the middle.
-fn Routine.step_in(edit self, who: Who) {
-  if @floor.shape is not :square { return }
+// If the called dancers face across the square, they step into the middle. Returns who is dancing,
+// which from then on is the centers.
+fn Routine.step_in(edit self, who: Who) -> Who {
+  if @floor.shape is not :square { return who }
   called = Dancer.all.filter(dancer => who.includes(@floor, dancer))
-  if not called.all(dancer => faces_in(@floor, dancer)) { return }
+  if not called.all(dancer => faces_in(@floor, dancer)) { return who }
 
   north_or_south = called.count(dancer => @floor.facing(dancer).is_parallel_to(:north))
   if 0 < north_or_south < called.size { fail Refusal.would_collide }
   @floor.reshape(if north_or_south > 0 { :wide } else { :tall })
   @end_beat(:straight)
-}
-
-// Returns the called dancers in facing pairs, once they've stepped in.
-fn Routine.meet(edit self, who: Who) -> List<Pair> {
-  @step_in(who)
-  pairs.facing(@floor, who)
+  :centers
 }
 
 // If the centers have finished sideways to the ends, they step out to the two empty walls.

@@ -1,4 +1,7 @@
-import ./calls { Figure }
+import arrays
+import ./calls { Figure, all_calls }
+import ./model { Bodies, Body }
+import ./reachable { reachable_floors }
 import ./diagrams { corner_box, facing_lines, floor_of, home, lines_facing_out, sketch, waves }
 
 fn danced(from: Str, who: Who, figure: Figure) -> Text {
@@ -82,6 +85,11 @@ test "centers who finish sideways to the ends step back out to the square" {
     == danced(home, :heads, :right_and_left_through)
 }
 
+test "a head and a side who share a wall stay a couple once they've stepped in" {
+  expect danced(". d^ C^ . / D> . . a< / c> . . B< / . Av bv .", :sides, :pass_through)
+    == ". d^ C^ . / a< . . D> / B< . . c> / . Av bv ."
+}
+
 test "a circle stops at the next wall" {
   expect danced(home, :everyone, :circle_left) == ". dv Dv . / A> . . c< / a> . . C< / . B^ b^ ."
   expect danced(home, :everyone, :circle_right) == ". bv Bv . / C> . . a< / c> . . A< / . D^ d^ ."
@@ -129,4 +137,26 @@ test "the chicken plucker, which every caller learns, comes back to the corner" 
   }
 
   expect floor == corner_box
+}
+
+fn bodies(floor: Floor) -> Bodies {
+  arrays.map(Dancer.all, dancer => {
+    (spot, facing) = (floor.spot(dancer), floor.facing(dancer))
+    Body { x: 2 * spot.column - 3, y: 3 - 2 * spot.row, dx: facing.columns, dy: -facing.rows }
+  })
+}
+
+test "every call from every position is danced or refused as the model says" {
+  set_time_limit(120s)
+  var disagreements = List<Text>()
+  for floor, _ in reachable_floors() {
+    before = bodies(floor)
+    for call in all_calls {
+      if after(floor, call).map(ended => bodies(ended)) != model.after(before, call) {
+        disagreements.push("{call.words()} from {sketch(floor)}")
+      }
+    }
+
+    expect disagreements == []
+  }
 }

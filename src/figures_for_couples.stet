@@ -2,8 +2,9 @@
 part of dance
 
 fn Routine.square_through(edit self, who: Who) {
-  opposites = @meet(who)
-  couples = pairs.couples(@floor, who)
+  active = @step_in(who)
+  opposites = pairs.facing(@floor, active)
+  couples = pairs.couples(@floor, active)
   @pass(opposites)
   @face_each_other(couples)
   @pass(couples)
@@ -24,8 +25,9 @@ fn normal_couples(floor: Floor, who: Who) -> List<Pair> {
 }
 
 fn Routine.right_and_left_through(edit self, who: Who) {
-  opposites = @meet(who)
-  couples = normal_couples(@floor, who)
+  active = @step_in(who)
+  opposites = pairs.facing(@floor, active)
+  couples = normal_couples(@floor, active)
   @pass(opposites)
   @wheel(couples)
   @end_beat(:right)
@@ -34,10 +36,10 @@ fn Routine.right_and_left_through(edit self, who: Who) {
 fn Routine.ladies_chain(edit self, who: Who) {
   if @floor.shape is :square and who is :everyone { return @four_ladies_chain() }
 
-  @step_in(who)
+  active = @step_in(who)
   var girls = List<Pair>()
-  for (boy, girl) in normal_couples(@floor, who) {
-    other_girl = pairs.opposite_of(@floor, who, boy)
+  for (boy, girl) in normal_couples(@floor, active) {
+    other_girl = pairs.opposite_of(@floor, active, boy)
     if Int(girl) < Int(other_girl) { girls.push((girl, other_girl)) }
   }
 

@@ -7,18 +7,21 @@ fn Routine.pass(edit self, opposites: [Pair]) {
 }
 
 fn Routine.pass_through(edit self, who: Who) {
-  opposites = @meet(who)
+  active = @step_in(who)
+  opposites = pairs.facing(@floor, active)
   @pass(opposites)
 }
 
 fn Routine.dosado(edit self, who: Who) {
-  opposites = @meet(who)
+  active = @step_in(who)
+  opposites = pairs.facing(@floor, active)
   @pass(opposites)
   @pass(opposites)  // Nobody has turned, so this time they go backward.
 }
 
 fn Routine.star_through(edit self, who: Who) {
-  opposites = @meet(who)
+  active = @step_in(who)
+  opposites = pairs.facing(@floor, active)
   for (one, other) in opposites {
     if one.is_boy == other.is_boy { fail Refusal.not_boy_and_girl(one, other) }
     for dancer in [one, other] {

@@ -1,0 +1,221 @@
+// The calls again, from each dancer's point of view: so many steps forward and sideways, and a
+// turn. This knows nothing of shapes, places or exchanges, and calls none of the code that it
+// checks.
+import arrays
+import ./calls { Call, Figure }
+import ./pairs { Who }
+
+// The middle of the floor is (0, 0), north is up, and spots are two apart. (dx, dy) is the facing.
+pub data Body { x: Int, y: Int, dx: Int, dy: Int }
+
+// A, a, B, b, C, c, D, d.
+pub type Bodies = [Body; 8]
+
+const everyone = [0, 1, 2, 3, 4, 5, 6, 7]
+
+fn is_boy(me: Int) -> Bool { me % 2 == 0 }
+
+fn Body.walk(self, forward: Int, right: Int = 0) -> Body {
+  Body {
+    ..self,
+    x: @x + 2 * (forward * @dx + right * @dy),
+    y: @y + 2 * (forward * @dy - right * @dx),
+  }
+}
+
+// Turns on the spot, by quarters to the right.
+fn Body.turn(self, quarters: Int) -> Body {
+  var body = self
+  for _ in 0..quarters.floor_mod(4) { body = Body { ..body, dx: body.dy, dy: -body.dx } }
+  body
+}
+
+// Carries a dancer round the middle of the floor, by quarters counterclockwise.
+fn Body.orbit(self, quarters: Int) -> Body {
+  var body = self
+  for _ in 0..quarters {
+    body = Body { x: -body.y, y: body.x, dx: -body.dy, dy: body.dx }
+  }
+
+  body
+}
+
+fn Body.is_at(self, other: Body) -> Bool { @x == other.x and @y == other.y }
+
+fn Body.is_center(self) -> Bool { @x.abs() == 1 and @y.abs() == 1 }
+
+// How far ahead the middle is. It's 3 for someone at a wall who faces in.
+fn Body.depth(self) -> Int { -(@x * @dx + @y * @dy) }
+
+// Which eighth of the floor a dancer is in, counterclockwise from A's home. A center is on the edge
+// between two, and gets the one that the end beside them isn't in.
+fn eighth(set: Bodies, me: Int) -> Int {
+  var body = set[me]
+  if body.is_center() {
+    if set.any(other => other.x == 3) { body.y *= 3 } else { body.x *= 3 }
+  }
+
+  everyone.find_where(n => at_wall(n).is_at(body)) else panic("off the floor")
+}
+
+fn at_wall(eighth: Int) -> Body {
+  n = eighth.floor_mod(8)
+  Body { x: 2 * (n % 2) - 1, y: -3, dx: 0, dy: 1 }.orbit(n / 2)
+}
+
+fn is_square(set: Bodies) -> Bool { not set.any(body => body.is_center()) }
+
+fn is_lines(set: Bodies) -> Bool {
+  not is_square(set)
+    and set.all(body => body.depth().abs() == 1 and body.dx.abs() == set[0].dx.abs())
+}
+
+fn can_see_each_other(a: Body, b: Body) -> Bool {
+  (b.x - a.x) * a.dx + (b.y - a.y) * a.dy >= 0 and (a.x - b.x) * b.dx + (a.y - b.y) * b.dy >= 0
+}
+
+fn is_called(set: Bodies, who: Who, me: Int) -> Bool {
+  is_head = if is_square(set) { set[me].x.abs() == set[0].x.abs() } else { me % 4 < 2 }
+  match who {
+    :everyone => true
+    :heads | :sides => is_head == (who is :heads)
+    :centers | :ends => set[me].is_center() == (who is :centers)
+    :boys | :girls => is_boy(me) == (who is :boys)
+  }
+}
+
+fn opposite(set: Bodies, called: [Bool; 8], me: Int) -> Int? {
+  other = try set.find(set[me].walk(1).turn(2))
+  if called[other] { other } else { none }
+}
+
+// How many spots to the right my partner is, when the called dancers of my line pair off.
+fn partner_offset(set: Bodies, called: [Bool; 8], me: Int) -> Int? {
+  var line = List<Int>()
+  for offset in -3..=3 {
+    beside = set[me].walk(0, offset)
+    match set.find(beside) else set.find(beside.turn(2)) {
+      some(other) => if called[other] { line.push(offset) }
+      none => if offset < 0 { line.clear() } else { break }
+    }
+  }
+
+  if line.size % 2 == 1 { return none }
+  line[(try line.find(0)) ^ 1]
+}
+
+// 1 if I'm the left half of a couple, and -1 if I'm the right half.
+fn couple_side(set: Bodies, called: [Bool; 8], me: Int) -> Int? {
+  side = try partner_offset(set, called, me)
+  if side.abs() == 1 and set.has(set[me].walk(0, side)) { side } else { none }
+}
+
+fn provided(condition: Bool, body: Body) -> Body? {
+  if condition { body } else { none }
+}
+
+fn my_part(set: Bodies, called: [Bool; 8], figure: Figure, me: Int) -> Body? {
+  body = set[me]
+  hand = if is_boy(me) { 1 } else { -1 }  // The side that my partner is on at home.
+  match figure {
+    :turn_back => body.turn(2)
+    :trade => body.walk(0, try partner_offset(set, called, me)).turn(2)
+    :half_sashay => body.walk(0, try couple_side(set, called, me))
+    :dosado => provided(opposite(set, called, me) is not none, body)
+    :pass_through => provided(opposite(set, called, me) is not none, body.walk(1))
+    :star_through =>
+      provided(is_boy(try opposite(set, called, me)) != is_boy(me), body.walk(1).turn(hand))
+    :square_through => {
+      _ = try opposite(set, called, me)
+      body.turn(-(try couple_side(set, called, me)))
+    }
+    :right_and_left_through => {
+      _ = try opposite(set, called, me)
+      provided(couple_side(set, called, me) == hand, body.walk(1, hand).turn(2))
+    }
+    :ladies_chain => {
+      if couple_side(set, called, me) != hand { return none }
+      across = if is_square(set) {
+        try provided(body.depth() == 3, body.orbit(2))
+      } else {
+        try provided(opposite(set, called, me) is not none, body.walk(1, hand).turn(2))
+      }
+
+      if is_boy(me) { body } else { across }
+    }
+    :bend_the_line => {
+      side = try couple_side(set, called, me)
+      forward = if body.depth() > 0 { 0 } else { 1 }
+      bent = if body.is_center() {
+        body.walk(forward - 1).turn(-side)
+      } else {
+        body.walk(forward, side).turn(side)
+      }
+
+      provided(is_lines(set), bent)
+    }
+    :trade_by if body.is_center() => provided(opposite(set, called, me) is not none, body.walk(1))
+    :trade_by => provided(
+      not is_square(set) and body.depth() == -3,
+      body.walk(0, try couple_side(set, called, me)).turn(2),
+    )
+    :circle_left | :circle_right => {
+      way = if figure is :circle_left { -1 } else { 1 }
+      if is_square(set) {
+        return provided(body.depth() != -3, at_wall(eighth(set, me) + 2 * way))
+      }
+
+      provided(is_lines(set) and body.depth() == 1, at_wall(eighth(set, me) + way))
+    }
+    :allemande_left => {
+      mine = eighth(set, me)
+      corner = try everyone.find_where(other => eighth(set, other) == (mine - hand).floor_mod(8))
+      ended = at_wall(mine + (mine + me) % 2).turn(hand)
+      provided(is_boy(corner) != is_boy(me) and can_see_each_other(body, set[corner]), ended)
+    }
+    :right_and_left_grand => {
+      _ = try opposite(set, called, me)
+      provided(is_square(set) and body == at_wall(eighth(set, me)).turn(hand), body.orbit(2))
+    }
+    :promenade => {
+      is_in_order = body.is_at(at_wall(me).orbit(eighth(set, 0) / 2))
+      provided(
+        is_in_order and body.depth() != -3 and can_see_each_other(body, set[me + hand]),
+        at_wall(me),
+      )
+    }
+  }
+}
+
+// Returns none if the call has to be refused.
+pub fn after(before: Bodies, call: Call) -> Bodies? {
+  is_for_all = call.figure is :circle_left | :circle_right | :allemande_left | :right_and_left_grand
+    | :promenade | :bend_the_line | :trade_by
+  if is_for_all and call.who is not :everyone { return none }
+  if is_square(before) and call.who is :centers | :ends { return none }
+  called = arrays.map(everyone, me => is_called(before, call.who, me))
+
+  var set = before
+  needs_to_meet = call.figure is :pass_through | :dosado | :star_through | :square_through
+      | :right_and_left_through
+    or (call.figure is :ladies_chain and call.who is not :everyone)
+  if needs_to_meet
+      and is_square(set)
+      and everyone.all(me => not called[me] or set[me].depth() == 3) {
+    set = arrays.map(everyone, me => if called[me] { before[me].walk(1) } else { before[me] })
+    if set.any(one => set.count(other => other.is_at(one)) > 1) { return none }
+  }
+
+  var ended = set
+  for me in everyone {
+    if called[me] { ended[me] = try my_part(set, called, call.figure, me) }
+  }
+
+  // Centers with an empty wall before or behind them go to it, if the ends have the other two
+  // walls.
+  squared =
+    arrays.map(ended, body => if body.is_center() { body.walk(-body.depth()) } else { body })
+  is_clear =
+    squared.all(one => one.depth().abs() == 3 and squared.count(other => other.is_at(one)) == 1)
+  if is_clear { squared } else { ended }
+}
