@@ -1,0 +1,57 @@
+// Plays a call's beats. This only affects the picture: the call itself has already been danced.
+import ./dance { Beat }
+import ./dancers { Dancer }
+import ./floor { Floor }
+import ./grid { Direction }
+
+pub const ticks_per_beat = 8
+
+// How far dancers leave their path to get round each other, in spots.
+const swerve_width = 0.25
+
+// Where to draw a dancer, who may be between spots.
+pub data Pose { column: F64, row: F64, facing: Direction }
+
+// `floor` is where the first of `beats` begins, and `ticks` is how much of that has been played.
+pub type Motion { floor: Floor, beats: List<Beat>, ticks: Size = 0 }
+
+pub fn Motion.new(floor: Floor, take beats: List<Beat> = []) -> Motion { Motion { floor, beats } }
+
+pub fn Motion.is_still(self) -> Bool { @beats.is_empty() }
+
+pub fn Motion.tick(edit self) {
+  if @beats.is_empty() { return }
+  @ticks += 1
+  if @ticks >= ticks_per_beat {
+    @floor = @beats.remove(0).floor
+    @ticks = 0
+  }
+}
+
+pub fn Motion.pose(self, dancer: Dancer) -> Pose {
+  beat = @beats.first() else Beat { floor: @floor, swerve: :straight }
+  (from, to) = (@floor.spot(dancer), beat.floor.spot(dancer))
+  (east, south) = (to.column - from.column, to.row - from.row)
+  done = F64(@ticks) / F64(ticks_per_beat)
+  arc = 4.0 * done * (1.0 - done) * swerve_width
+  leftward = match beat.swerve {
+    :straight => 0.0
+    :left => arc
+    :right => -arc
+  }
+
+  Pose {
+    column: F64(from.column) + done * F64(east) + leftward * F64(south.sign()),
+    row: F64(from.row) + done * F64(south) - leftward * F64(east.sign()),
+    facing: turning(@floor.facing(dancer), beat.floor.facing(dancer), beat.swerve, done),
+  }
+}
+
+// Half way through turning around, a dancer faces sideways, along the curve that they're walking.
+fn turning(from: Direction, to: Direction, swerve: dance.Swerve, done: F64) -> Direction {
+  if to == from.opposite and 0.25 <= done < 0.75 {
+    return if swerve is :right { from.left } else { from.right }
+  }
+
+  if done < 0.6 { from } else { to }
+}

@@ -1,0 +1,56 @@
+import ./calls { Call }
+import ./dance
+import ./diagrams { facing_lines, floor_of }
+import ./motion { ticks_per_beat }
+
+fn drawn(motion: Motion, size: (Int, Int) = (34, 14)) -> List<Text> {
+  var frame = Frame.new(size)
+  draw(edit frame, motion)
+  frame.text().lines().map(line => copy line.trim_end())
+}
+
+fn after_ticks(from: Floor, call: Call, ticks: Int) -> Motion {
+  var playing = Motion.new(from, dance.perform(from, call).beats)
+  for _ in 0..ticks { playing.tick() }
+  playing
+}
+
+test "dancers at home stand in front of their letters" {
+  expect drawn(Motion.new(Floor.home())) == [
+    "            c       C",
+    "",
+    "    ·      (c)     [C]      ·",
+    "            ▼       ▼",
+    "",
+    "D  [D]►     ·       ·     ◄(b)  b",
+    "",
+    "",
+    "d  (d)►     ·       ·     ◄[B]  B",
+    "",
+    "            ▲       ▲",
+    "    ·      [A]     (a)      ·",
+    "",
+    "            A       a",
+  ]
+}
+
+test "dancers pass by the right shoulder" {
+  half_way = after_ticks(floor_of(facing_lines), Call { figure: :pass_through }, ticks_per_beat / 2)
+  expect half_way.pose(:boy_a) == Pose { column: -0.25, row: 1.5, facing: :north }
+  expect half_way.pose(:girl_d) == Pose { column: 0.25, row: 1.5, facing: :south }
+  picture = drawn(half_way).join("\n")
+  for dancer in Dancer.all { expect picture.contains(dancer.badge()) }
+}
+
+test "the picture comes to rest where the call ends" {
+  call = Call { who: :heads, figure: :square_through }
+  ended = after_ticks(Floor.home(), call, 100)
+  expect ended.is_still()
+  expect drawn(ended) == drawn(Motion.new(dance.perform(Floor.home(), call).floor))
+}
+
+test "a small frame still shows every dancer and every arrow" {
+  picture = drawn(Motion.new(floor_of(facing_lines)), (22, each(4..14))).join("\n")
+  for dancer in Dancer.all { expect picture.contains(dancer.badge()) }
+  expect picture.count("▲") == 4 and picture.count("▼") == 4
+}
