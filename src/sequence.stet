@@ -53,3 +53,9 @@ pub fn Sequence.followed_by(self, call: Call) -> Sequence? {
   floor = try dance.after(@floor, call)
   Sequence { start: @start, calls: @calls + [call], floor }
 }
+
+pub fn Sequence.is_success(self) -> Bool {
+  claim result == (@calls.size > 0 and danced(@start, @calls) == some(Floor.home()))
+
+  not @calls.is_empty() and @floor.is_home()
+}
