@@ -8,10 +8,10 @@ pub table Figure         | title: Str               | takes_all_eight: Bool {
   right_and_left_grand   | "right and left grand"   | true
   promenade              | "promenade"              | true
   pass_through           | "pass through"           | false
-  dosado                 | "dosado"                 | false
   star_through           | "star through"           | false
-  square_through         | "square through"         | false
   right_and_left_through | "right and left through" | false
+  square_through         | "square through"         | false
+  dosado                 | "dosado"                 | false
   ladies_chain           | "ladies chain"           | false
   bend_the_line          | "bend the line"          | true
   trade_by               | "trade by"               | true
@@ -28,10 +28,10 @@ pub table explanation(figure: Figure) -> Str {
   :right_and_left_grand   => "After allemande left: weave past four dancers, to meet the same one again at the opposite wall."
   :promenade              => "A square, all with their own partners, and A, B, C, D running counterclockwise: walk round to home."
   :pass_through           => "Face to face: walk past each other by the right shoulder, and end back to back."
-  :dosado                 => "Face to face: go round each other without turning, and end where you began."
   :star_through           => "A boy facing a girl: pass, he turns right and she left, to end side by side."
-  :square_through         => "Facing couples: pass four times round the box, turning in between but not after the last. From a square, call heads or sides."
   :right_and_left_through => "Facing couples, girls on the right: pass through, then wheel around as couples to face each other again."
+  :square_through         => "Facing couples: pass four times round the box, turning in between but not after the last. From a square, call heads or sides."
+  :dosado                 => "Face to face: go round each other without turning, and end where you began."
   :ladies_chain           => "Facing couples, girls on the right: the girls change spots. If you call everyone in a square, all four cross over."
   :bend_the_line          => "Lines of four: each couple wheels a quarter turn, to face the other couple of its line."
   :trade_by               => "Centers facing, ends behind them facing out: the centers pass through while the ends trade."

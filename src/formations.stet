@@ -28,3 +28,32 @@ pub fn faces_lengthwise(floor: Floor, dancer: Dancer) -> Bool {
 pub fn is_in_lines(floor: Floor) -> Bool {
   floor.shape is not :square and not Dancer.all.any(dancer => faces_lengthwise(floor, dancer))
 }
+
+// What a caller would call this formation.
+pub fn name(floor: Floor) -> Str {
+  if floor.is_home() { return "Home" }
+  if floor.shape is :square { return "Square" }
+
+  ends_in =
+    Dancer.all.count(dancer => faces_middle(floor, dancer) and not floor.spot(dancer).is_central())
+  centers_in = Dancer.all.count(dancer => faces_middle(floor, dancer)) - ends_in
+  if is_in_lines(floor) { return lines_name(ends_in, centers_in) }
+  if Dancer.all.all(dancer => faces_lengthwise(floor, dancer)) {
+    return columns_name(ends_in, centers_in)
+  }
+
+  "T-bone"
+}
+
+table lines_name(ends_in: Int, centers_in: Int) -> Str {
+  4 | 4 => "Facing lines"
+  0 | 0 => "Lines facing out"
+  _ | _ => "Lines"
+}
+
+table columns_name(ends_in: Int, centers_in: Int) -> Str {
+  4 | 4 => "Double pass through position"
+  4 | 0 => "Eight chain through position"
+  0 | 4 => "Trade by position"
+  _ | _ => "Columns"
+}

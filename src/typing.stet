@@ -28,9 +28,9 @@ const other_names: List<(Figure, Text)> = [
 ]
 
 // What a line could mean so far. `figures` is in the order of `Figure.all`.
-pub data Reading { who: Who, figures: List<Figure> }
+data Reading { who: Who, figures: List<Figure> }
 
-pub fn read(line: Str) -> Reading {
+fn read(line: Str) -> Reading {
   words = plain_words(line)
 
   // A figure's name is tried first, since "ladies chain" isn't for the ladies alone.
@@ -83,4 +83,22 @@ pub fn parse(line: Str) -> Call {
   if reading.figures.is_empty() { fail Unclear.unknown }
   if reading.figures.size == Figure.all.size { fail Unclear.no_figure }
   fail Unclear.ambiguous(reading.figures)
+}
+
+// The first call that the line could become, once some of a figure's name has been typed.
+pub fn likeliest(line: Str) -> Call? {
+  reading = read(line)
+  if reading.figures.size == Figure.all.size { return none }
+  Call { who: reading.who, figure: try reading.figures.first() }
+}
+
+// The call for the same dancers that's next in the list, which wraps around.
+pub fn next_in_list(line: Str, is_forward: Bool) -> Call {
+  count = Figure.all.size
+  at = match likeliest(line) {
+    some(call) => (Int(call.figure) + if is_forward { 1 } else { -1 }).floor_mod(count)
+    none => if is_forward { 0 } else { count - 1 }
+  }
+
+  Call { who: read(line).who, figure: Figure.all[at] }
 }

@@ -2,8 +2,11 @@
 import extra/term_ui as ui
 import extra/tui { Style }
 import ./app { App, Tone }
+import ./call_list
 import ./calls { Call }
+import ./formations
 import ./picture
+import ./typing
 
 const tick = 50ms
 
@@ -14,11 +17,14 @@ table style_of(tone: Tone) -> Style {
 }
 
 pub fn show(edit app: App) {
-  ui.panel(
-    "Floor",
-    height: :fill,
-    () => ui.canvas((edit frame) => picture.draw(edit frame, app.motion)),
-  )
+  ui.row(height: :fill, () => {
+    ui.panel(formations.name(app.sequence.floor), width: :fill, () => {
+      ui.canvas((edit frame) => picture.draw(edit frame, app.motion))
+    })
+
+    call_list.show(app.sequence.floor, app.typed)
+  })
+
   ui.column(height: :fit, padding: (1, 0), () => {
     calls_so_far(app.sequence.calls)
     ui.column(height: :fixed(3), () => ui.text(app.message.text, style: style_of(app.message.tone)))
@@ -57,4 +63,12 @@ fn call_line(edit app: App) {
   })
 
   if ui.is_pressed(:escape) { app.typed.clear() }
+  if ui.is_pressed(:tab) and typing.likeliest(app.typed) is some(call) { app.typed = call.words() }
+  if ui.is_pressed(:down) {
+    app.typed = typing.next_in_list(app.typed, is_forward: true).words()
+  }
+
+  if ui.is_pressed(:up) {
+    app.typed = typing.next_in_list(app.typed, is_forward: false).words()
+  }
 }

@@ -1,5 +1,8 @@
 // A Session runs the view with no terminal.
+import ./calls { Figure, explanation }
 
+const up = "\x1b[A"
+const down = "\x1b[B"
 const undo = "\x1a"
 
 type Practice { app: App, session: ui.Session }
@@ -55,4 +58,30 @@ test "a long sequence shows its latest calls" {
   var practice = Practice.new()
   screen = practice.press("heads trade\r" + "turn back\r".repeat(30))
   expect screen.contains("31. turn back") and not screen.contains("1. heads trade")
+}
+
+// The words in the panel on the right, as one line.
+fn calls_panel(screen: Str) -> Text {
+  screen.lines().filter_map(line => line.split_text("│").get(3)).join(" ").words().list().join(" ")
+}
+
+test "every call is listed, and its whole explanation fits on the screen" {
+  var practice = Practice.new()
+  for figure in Figure.all {
+    panel = calls_panel(practice.press(down))
+    expect panel.contains(figure.title) and panel.contains(explanation(figure))
+    expect panel.contains("Ready: ") or panel.contains("Nobody is positioned for it.")
+  }
+}
+
+test "the explanation says who is ready" {
+  var practice = Practice.new()
+  expect practice.press("star").contains("Ready: heads, sides ")
+}
+
+test "Tab finishes a call, and the arrows choose another for the same dancers" {
+  var practice = Practice.new()
+  expect practice.press("heads pa\t").contains("Call: heads pass through")
+  expect practice.press(down).contains("Call: heads star through")
+  expect practice.press(up + "\r").contains("1. heads pass through")
 }
