@@ -1,7 +1,11 @@
 // The state of a practice session, and what the caller can do to it. There are no ports here.
+import random { Rng }
+import ./calls { Call }
 import ./floor { Floor }
 import ./motion { Motion }
-import ./sequence { Sequence }
+import ./scramble { Level, Scramble }
+import ./sequence { Sequence, danced }
+import ./solver
 import ./typing
 
 pub type Tone = plain | good | bad
@@ -9,18 +13,47 @@ pub type Tone = plain | good | bad
 pub data Message { tone: Tone = :plain, text: Text }
 
 pub type App {
+  rng: Rng,
+  // This is none on the open floor, where the dancers begin at home.
+  pub readonly scramble: Scramble? = none,
   pub readonly sequence: Sequence,
   pub motion: Motion,
-  pub readonly message: Message,
+  pub readonly message: Message = Message { text: "" },
   pub typed: Text = "",
+  // Where the dancers stood at the last hint.
+  hinted_at: Floor? = none,
 }
+  // A round begins from its scramble, so the scramble's way home is the round's.
+  claim @sequence.start == (@scramble?.floor else Floor.home())
 
-pub fn App.new() -> App {
-  App {
+pub fn App.new(seed: Int) -> App {
+  var app = App {
+    rng: random.new(seed),
     sequence: Sequence.new(Floor.home()),
     motion: Motion.new(Floor.home()),
-    message: Message { text: "Take the dancers wherever you like, and then bring them home." },
   }
+
+  app.begin_round(:easy)
+  app
+}
+
+pub fn App.begin_round(edit self, level: Level) {
+  scramble = Scramble.new(level, edit @rng)
+  @begin(scramble)
+  @say(:plain, "Scrambled! Call each dancer back to their letter on the wall, facing in.")
+}
+
+pub fn App.open_floor(edit self) {
+  @begin(none)
+  @say(:plain, "Take the dancers wherever you like, and then bring them home.")
+}
+
+fn App.begin(edit self, take scramble: Scramble?) {
+  start = scramble?.floor else Floor.home()
+  @scramble = scramble
+  @sequence = Sequence.new(start)
+  @motion = Motion.new(start)
+  @hinted_at = none
 }
 
 // Calls what has been typed. A line that isn't understood stays, so that it can be corrected.
@@ -35,11 +68,36 @@ pub fn App.call_typed(edit self) {
   }
 
   @motion = Motion.new(before, beats)
-  if @sequence.is_success() {
-    @say(:good, "Everyone's home, in {@sequence.calls.size.with_noun("call", "calls")}!")
-  } else {
-    @say(:plain, "")
-  }
+  if @sequence.is_success() { @say(:good, @welcome_home()) } else { @say(:plain, "") }
+}
+
+fn App.welcome_home(self) -> Text {
+  used = @sequence.calls.size
+  welcome = "Everyone's home, in {used.with_noun("call", "calls")}!"
+  scramble = @scramble else return welcome
+  if used == scramble.way_home.size { return "{welcome} There's no shorter way." }
+  "{welcome} It can be done in {scramble.way_home.size}: {in_words(scramble.way_home)}."
+}
+
+fn in_words(calls: [Call]) -> Text { calls.map(call => call.words()).join(", ") }
+
+fn App.way_home(self) -> List<Call> {
+  claim danced(@sequence.floor, result) == some(Floor.home())
+
+  solver.way_home(@sequence.floor) else panic("every floor that calls can reach has a way home")
+}
+
+// Gives away one call, and then, if asked again at the same position, all of them.
+pub fn App.hint(edit self) {
+  way = @way_home()
+  first = way.first() else return @say(:plain, "The dancers are home already.")
+  if @hinted_at == @sequence.floor { return @say(:plain, "The way home: {in_words(way)}.") }
+
+  @hinted_at = @sequence.floor
+  @say(
+    :plain,
+    "Home is {way.size.with_noun("call", "calls")} away. Try {first.words()}, or ask again for the whole way.",
+  )
 }
 
 pub fn App.undo(edit self) {

@@ -30,7 +30,7 @@ fn run_on_screen(edit app: App) -> ui.Ending {
 
 fn main() -> u8 {
   _ = cli.read<Options>("dancers") catch e { return cli.report(e) }
-  var app = App.new()
+  var app = App.new(Random.below(Int.max_value()))
   ending = run_on_screen(edit app) catch e {
     return io.report(1, "dancers: can't use the terminal: {e}")
   }

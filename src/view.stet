@@ -10,6 +10,8 @@ import ./typing
 
 const tick = 50ms
 
+const key_help = "1/2/3 scramble  0 open floor  ^T hint  ^Z undo  ^Q quit"
+
 table style_of(tone: Tone) -> Style {
   :plain => Style {}
   :good  => Style { color: :green, bold: true }
@@ -17,6 +19,7 @@ table style_of(tone: Tone) -> Style {
 }
 
 pub fn show(edit app: App) {
+  heading(app)
   ui.row(height: :fill, () => {
     ui.panel(formations.name(app.sequence.floor), width: :fill, () => {
       ui.canvas((edit frame) => picture.draw(edit frame, app.motion))
@@ -29,12 +32,43 @@ pub fn show(edit app: App) {
     calls_so_far(app.sequence.calls)
     ui.column(height: :fixed(3), () => ui.text(app.message.text, style: style_of(app.message.tone)))
     call_line(edit app)
-    ui.key_help()
+    ui.label(key_help, style: Style { dim: true })
   })
 
-  if ui.is_pressed(:char('z'), mods: :ctrl, help: "undo") { app.undo() }
-  if ui.is_pressed(:char('q'), mods: :ctrl, help: "quit") { ui.quit() }
+  ui.intercept_keys(
+    event => app.typed.is_empty()
+      and event is :key(:char(key), :plain)
+      and single_key(edit app, key)
+  )
+  if ui.is_pressed(:char('t'), mods: :ctrl) { app.hint() }
+  if ui.is_pressed(:char('z'), mods: :ctrl) { app.undo() }
+  if ui.is_pressed(:char('q'), mods: :ctrl) { ui.quit() }
   if not app.motion.is_still() and ui.every("motion", tick) { app.motion.tick() }
+}
+
+// No call begins with one of these keys, so on an empty line they're commands. Returns whether the
+// key was one.
+fn single_key(edit app: App, key: Char) -> Bool {
+  match key {
+    '0' => app.open_floor()
+    '1' => app.begin_round(:easy)
+    '2' => app.begin_round(:medium)
+    '3' => app.begin_round(:hard)
+    else => return false
+  }
+
+  true
+}
+
+fn heading(app: App) {
+  ui.row(padding: (1, 0), () => {
+    ui.label("Call the Dancers Home", style: Style { bold: true })
+    ui.spacer()
+    ui.label(match app.scramble {
+      some(scramble) => "{scramble.level.name} scramble, {scramble.way_home.size} calls at best"
+      none => "open floor"
+    })
+  })
 }
 
 // Shows the last rows of the numbered calls.

@@ -3,12 +3,16 @@ import ./calls { Figure, explanation }
 
 const up = "\x1b[A"
 const down = "\x1b[B"
+const hint = "\x14"
 const undo = "\x1a"
 
 type Practice { app: App, session: ui.Session }
 
+// Begins on the open floor.
 fn Practice.new() -> Practice {
-  Practice { app: App.new(), session: ui.Session.new((80, 24)) }
+  var practice = Practice { app: App.new(1), session: ui.Session.new((80, 24)) }
+  _ = practice.press("0")
+  practice
 }
 
 // Returns the text on the screen after these keys are typed.
@@ -84,4 +88,46 @@ test "Tab finishes a call, and the arrows choose another for the same dancers" {
   expect practice.press("heads pa\t").contains("Call: heads pass through")
   expect practice.press(down).contains("Call: heads star through")
   expect practice.press(up + "\r").contains("1. heads pass through")
+}
+
+test "a session begins with an easy scramble" {
+  app = App.new(1)
+  expect app.scramble?.level == :easy and not app.sequence.floor.is_home()
+}
+
+// The part of the screen's text that's between two phrases.
+fn between(screen: Str, opening: Str, closing: Str) -> Text {
+  text = screen.words().list().join(" ")
+  (_, some(rest)) = text.cut_text(opening) else panic("the screen doesn't say {opening}")
+  rest.cut_text(closing).0
+}
+
+test "following the hints brings any scramble home by the shortest way" {
+  var practice = Practice.new()
+  (key, level) = each(("1", "easy"), ("2", "medium"), ("3", "hard"))
+  best =
+    between(practice.press(key), "{level} scramble, ", " calls").to_int() else panic("no number")
+  for _ in 0..best {
+    call = between(practice.press(hint), "Try ", ",")
+    _ = practice.press("{call}\r")
+  }
+
+  expect practice.press("").contains("Everyone's home, in {best} calls! There's no shorter way.")
+}
+
+test "a second hint shows the whole way, from wherever the caller has strayed" {
+  var practice = Practice.new()
+  way = between(
+    practice.press("3boys turn back\rturn back\rturn back\r{hint}{hint}"),
+    "The way home: ",
+    ".",
+  )
+  expect practice.press(way.replace(", ", "\r") + "\r").contains("It can be done in")
+  expect practice.press(hint).contains("The dancers are home already.")
+}
+
+test "a digit inside a call doesn't begin a new round" {
+  var practice = Practice.new()
+  expect practice.press("trade\rsquare thru 3\r").contains("The dancers don't know that one.")
+  expect practice.app.sequence.calls.size == 1
 }
