@@ -68,7 +68,11 @@ pub fn App.call_typed(edit self) {
   }
 
   @motion = Motion.new(before, beats)
-  if @sequence.is_success() { @say(:good, @welcome_home()) } else { @say(:plain, "") }
+  if @sequence.is_success() {
+    @say(:good, "{@welcome_home()} Ctrl-S saves your calls.")
+  } else {
+    @say(:plain, "")
+  }
 }
 
 fn App.welcome_home(self) -> Text {

@@ -10,16 +10,20 @@ import ./app { App }
 import ./view
 
 // A practice floor for square dance callers.
-data Options is cli.Cli {}
+data Options {
+  notes: cli.File?,  // where to keep calling notes, in place of calling-notes.txt
+}
+
+Options is cli.Cli { notes as "NOTES" }
 
 // How long the program has to finish after a signal such as SIGTERM.
 const time_to_stop = 5s
 
 // Takes over the terminal, runs the view until it ends, and then puts the terminal back.
-fn run_on_screen(edit app: App) -> ui.Ending {
+fn run_on_screen(edit app: App, notes_path: Path) -> ui.Ending {
   (ending, received) = terminal.full_screen(time_to_stop, screen => with ScreenIo = screen.io() {
     ui.run(edit app, (edit draft, edit provider) => with ui.View = edit provider {
-      view.show(edit draft)
+      view.show(edit draft, notes_path)
     })
   })
 
@@ -28,14 +32,14 @@ fn run_on_screen(edit app: App) -> ui.Ending {
   ending
 }
 
-fn main() -> u8 {
-  _ = cli.read<Options>("dancers") catch e { return cli.report(e) }
+pub fn main() -> u8 {
+  options = cli.read<Options>("dancers") catch e { return cli.report(e) }
+  notes_path: Path = options.notes?.path() else "calling-notes.txt"
   var app = App.new(Random.below(Int.max_value()))
-  ending = run_on_screen(edit app) catch e {
+  ending = run_on_screen(edit app, notes_path) catch e {
     return io.report(1, "dancers: can't use the terminal: {e}")
   }
 
-  // Save the user's work however it ended, but act on what they chose only after a quit.
   match ending {
     :quit => 0
     :interrupted => 130  // as a shell reports Ctrl-C

@@ -1,16 +1,18 @@
 // What the screen shows, and what each key does.
+import io
 import extra/term_ui as ui
 import extra/tui { Style }
 import ./app { App, Tone }
 import ./call_list
 import ./calls { Call }
 import ./formations
+import ./notes
 import ./picture
 import ./typing
 
 const tick = 50ms
 
-const key_help = "1/2/3 scramble  0 open floor  ^T hint  ^Z undo  ^Q quit"
+const key_help = "1/2/3 scramble  0 open floor  ^T hint  ^Z undo  ^S save  ^Q quit"
 
 table style_of(tone: Tone) -> Style {
   :plain => Style {}
@@ -18,7 +20,7 @@ table style_of(tone: Tone) -> Style {
   :bad   => Style { color: :red, bold: true }
 }
 
-pub fn show(edit app: App) {
+pub fn show(edit app: App, notes_path: Path) {
   heading(app)
   ui.row(height: :fill, () => {
     ui.panel(formations.name(app.sequence.floor), width: :fill, () => {
@@ -42,6 +44,7 @@ pub fn show(edit app: App) {
   )
   if ui.is_pressed(:char('t'), mods: :ctrl) { app.hint() }
   if ui.is_pressed(:char('z'), mods: :ctrl) { app.undo() }
+  if ui.is_pressed(:char('s'), mods: :ctrl) { save_note(edit app, notes_path) }
   if ui.is_pressed(:char('q'), mods: :ctrl) { ui.quit() }
   if not app.motion.is_still() and ui.every("motion", tick) { app.motion.tick() }
 }
@@ -58,6 +61,17 @@ fn single_key(edit app: App, key: Char) -> Bool {
   }
 
   true
+}
+
+fn save_note(edit app: App, path: Path) {
+  notes.save(path, app.sequence) catch e {
+    return app.say(:bad, match e {
+      notes.NotHome(_) => "Not saved. A note has to be a sequence that brings everyone home."
+      io.Error(problem) => "Not saved. {problem}"
+    })
+  }
+
+  app.say(:good, "Saved in {path.display()}.")
 }
 
 fn heading(app: App) {

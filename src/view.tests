@@ -1,8 +1,12 @@
 // A Session runs the view with no terminal.
+import system { FakeDisk }
 import ./calls { Figure, explanation }
+
+with Fs, Disk, FileInfo, FileControl = FakeDisk.new()
 
 const up = "\x1b[A"
 const down = "\x1b[B"
+const save = "\x13"
 const hint = "\x14"
 const undo = "\x1a"
 
@@ -18,7 +22,8 @@ fn Practice.new() -> Practice {
 // Returns the text on the screen after these keys are typed.
 fn Practice.press(edit self, keys: Str) -> Text {
   @session.send_keys(keys)
-  frame = @session.render((edit provider) => with ui.View = edit provider { show(edit @app) })
+  frame =
+    @session.render((edit provider) => with ui.View = edit provider { show(edit @app, "notes") })
   frame.text()
 }
 
@@ -130,4 +135,14 @@ test "a digit inside a call doesn't begin a new round" {
   var practice = Practice.new()
   expect practice.press("trade\rsquare thru 3\r").contains("The dancers don't know that one.")
   expect practice.app.sequence.calls.size == 1
+}
+
+test "a save that fails says so, and can be tried again" {
+  var practice = Practice.new()
+  expect practice.press("trade\r{save}").contains("Not saved. A note has to be")
+  Fs.free_bytes = 0
+  expect practice.press("trade\r{save}").contains("Not saved. \"notes\"")
+  Fs.free_bytes = 1_000_000
+  expect practice.press(save).contains("Saved in notes.")
+  expect notes.read_lines("notes") == ["From home, in 2 calls:", "  1. trade", "  2. trade"]
 }
