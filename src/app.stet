@@ -12,6 +12,9 @@ pub type Tone = plain | good | bad
 
 pub data Message { tone: Tone = :plain, text: Text }
 
+// Text that's shown over the floor.
+pub data Page { title: Text, lines: Frozen<List<Text>> }
+
 pub type App {
   rng: Rng,
   // This is none on the open floor, where the dancers begin at home.
@@ -20,6 +23,7 @@ pub type App {
   pub motion: Motion,
   pub readonly message: Message = Message { text: "" },
   pub typed: Text = "",
+  pub page: Page? = none,
   // Where the dancers stood at the last hint.
   hinted_at: Floor? = none,
 }
@@ -111,3 +115,7 @@ pub fn App.undo(edit self) {
 }
 
 pub fn App.say(edit self, tone: Tone, text: Str) { @message = Message { tone, text } }
+
+pub fn App.open_page(edit self, title: Str, take lines: List<Text>) {
+  @page = Page { title, lines: Frozen.of(lines) }
+}

@@ -12,7 +12,8 @@ import ./typing
 
 const tick = 50ms
 
-const key_help = "1/2/3 scramble  0 open floor  ^T hint  ^Z undo  ^S save  ^Q quit"
+const help: Str = embed "help.txt"
+const key_help = "? help  1-3 round  0 open floor  ^T hint  ^Z undo  ^S save  ^O notes  ^Q quit"
 
 table style_of(tone: Tone) -> Style {
   :plain => Style {}
@@ -37,16 +38,18 @@ pub fn show(edit app: App, notes_path: Path) {
     ui.label(key_help, style: Style { dim: true })
   })
 
-  ui.intercept_keys(
-    event => app.typed.is_empty()
-      and event is :key(:char(key), :plain)
-      and single_key(edit app, key)
-  )
+  ui.intercept_keys(event => {
+    :key(:char(key), :plain) = event else return false
+    app.page is none and app.typed.is_empty() and single_key(edit app, key)
+  })
+
   if ui.is_pressed(:char('t'), mods: :ctrl) { app.hint() }
   if ui.is_pressed(:char('z'), mods: :ctrl) { app.undo() }
   if ui.is_pressed(:char('s'), mods: :ctrl) { save_note(edit app, notes_path) }
+  if ui.is_pressed(:char('o'), mods: :ctrl) { open_notes(edit app, notes_path) }
   if ui.is_pressed(:char('q'), mods: :ctrl) { ui.quit() }
   if not app.motion.is_still() and ui.every("motion", tick) { app.motion.tick() }
+  page_dialog(edit app)
 }
 
 // No call begins with one of these keys, so on an empty line they're commands. Returns whether the
@@ -57,6 +60,7 @@ fn single_key(edit app: App, key: Char) -> Bool {
     '1' => app.begin_round(:easy)
     '2' => app.begin_round(:medium)
     '3' => app.begin_round(:hard)
+    '?' => app.open_page("How to call", help.lines().map(line => copy line))
     else => return false
   }
 
@@ -72,6 +76,28 @@ fn save_note(edit app: App, path: Path) {
   }
 
   app.say(:good, "Saved in {path.display()}.")
+}
+
+fn open_notes(edit app: App, path: Path) {
+  lines = notes.read_lines(path) catch e { return app.say(:bad, "Can't read your notes. {e}") }
+  if lines.is_empty() {
+    return app.say(:plain, "You have no notes yet. Bring everyone home, and then press Ctrl-S.")
+  }
+
+  app.open_page("Calling notes", lines)
+}
+
+fn page_dialog(edit app: App) {
+  page = app.page else return
+  ui.dialog("page", page.title, width: :percent(100), height: :percent(100), () => {
+    ui.scroll_list("lines", page.lines.size, at => ui.text(page.lines[at]))
+    ui.label("↑ ↓ scroll  Esc close", style: Style { dim: true }, align: :right)
+    if ui.is_pressed(:escape) { app.page = none }
+    if ui.is_pressed(:char('q'), mods: :ctrl) { ui.quit() }
+
+    // This key means undo everywhere else, so it mustn't suspend the program here.
+    _ = ui.is_pressed(:char('z'), mods: :ctrl)
+  })
 }
 
 fn heading(app: App) {

@@ -1,12 +1,15 @@
 // A Session runs the view with no terminal.
 import system { FakeDisk }
 import ./calls { Figure, explanation }
+import ./dancers { Dancer }
 
 with Fs, Disk, FileInfo, FileControl = FakeDisk.new()
 
 const up = "\x1b[A"
 const down = "\x1b[B"
 const save = "\x13"
+const open = "\x0f"
+const escape = "\x1b"
 const hint = "\x14"
 const undo = "\x1a"
 
@@ -145,4 +148,34 @@ test "a save that fails says so, and can be tried again" {
   Fs.free_bytes = 1_000_000
   expect practice.press(save).contains("Saved in notes.")
   expect notes.read_lines("notes") == ["From home, in 2 calls:", "  1. trade", "  2. trade"]
+}
+
+test "saved notes can be read without leaving the round" {
+  var practice = Practice.new()
+  expect practice.press(open).contains("You have no notes yet.")
+  expect practice.press("heads dosado\r{save}{open}1").contains("From home, in 1 call:")
+  expect not practice.press(escape).contains("From home")
+  expect practice.press("trade\r").contains("1. heads dosado  2. trade")
+}
+
+test "all of the help fits on the screen" {
+  var practice = Practice.new()
+  screen = practice.press("?")
+  for line in help.lines() { expect screen.contains(line) }
+}
+
+test "no keys, on a screen of any size, put two dancers on one spot" (
+  choices: List<u8>,
+  columns: u8,
+  rows: u8,
+) {
+  keys = calls.all_calls.map(call => "{call.words()}\r")
+    + ["0", "1", "?", "é", "\t", up, down, save, open, escape, hint, undo].map(key => copy key)
+  var practice = Practice.new()
+  practice.session.resize((Int(columns), Int(rows)))
+  for choice in choices {
+    practice.session.advance(tick)
+    _ = practice.press(keys[choice % keys.size])
+    expect Set.of(Dancer.all.map(dancer => practice.app.sequence.floor.spot(dancer))).size == 8
+  }
 }
