@@ -20,6 +20,21 @@ pub type Routine { pub readonly floor: Floor, pub readonly beats: List<Beat> = [
 
 // Fails with a Refusal if the dancers aren't positioned for the call.
 pub fn perform(floor: Floor, call: Call) -> Routine {
+  claim never panics
+
+  // Nobody is sent to meet a dancer who isn't there. In a square they may step in first.
+  claim if floor.shape is not :square and not pairs.all_have_opposites(floor, call.who) {
+    if call.figure is :pass_through | :star_through | :right_and_left_through | :square_through
+        | :dosado {
+      fails
+    }
+  }
+
+  // A promenade can't be used to skip the work of finding partners.
+  claim if succeeds and call.figure is :promenade {
+    every (boy, girl) in partners { floor.place(boy) / 2 == floor.place(girl) / 2 }
+  }
+
   if call.figure.takes_all_eight and call.who is not :everyone { fail Refusal.takes_all_eight }
   if floor.shape is :square and call.who is :centers | :ends { fail Refusal.no_centers }
 

@@ -29,8 +29,31 @@ fn counts_as_head(floor: Floor, dancer: Dancer) -> Bool {
 
 pub type Pair = (Dancer, Dancer)
 
+// Each is on the spot that's straight ahead of the other.
+pub spec fn are_face_to_face(floor: Floor, one: Dancer, other: Dancer) -> Bool {
+  floor.spot(one).next(floor.facing(one)) == some(floor.spot(other))
+    and floor.spot(other).next(floor.facing(other)) == some(floor.spot(one))
+}
+
+pub spec fn has_opposite(floor: Floor, who: Who, dancer: Dancer) -> Bool {
+  any other: Dancer {
+    who.includes(floor, other) and are_face_to_face(floor, dancer, other)
+  }
+}
+
+pub spec fn all_have_opposites(floor: Floor, who: Who) -> Bool {
+  every dancer: Dancer {
+    not who.includes(floor, dancer) or has_opposite(floor, who, dancer)
+  }
+}
+
 // Returns the called dancer who is face to face with this one, on the next spot.
 pub fn opposite_of(floor: Floor, who: Who, dancer: Dancer) -> Dancer {
+  claim succeeds == has_opposite(floor, who, dancer)
+  claim if succeeds {
+    who.includes(floor, result) and are_face_to_face(floor, dancer, result)
+  }
+
   if floor.neighbor(dancer, floor.facing(dancer)) is some(ahead)
       and floor.facing(ahead) == floor.facing(dancer).opposite
       and who.includes(floor, ahead) {
@@ -42,6 +65,8 @@ pub fn opposite_of(floor: Floor, who: Who, dancer: Dancer) -> Dancer {
 
 // Pairs up called dancers who are face to face.
 pub fn facing(floor: Floor, who: Who) -> List<Pair> {
+  claim succeeds == all_have_opposites(floor, who)
+
   var found = List<Pair>()
   for dancer in Dancer.all {
     if not who.includes(floor, dancer) { continue }
