@@ -1,4 +1,3 @@
-import arrays
 import ./calls { Figure, all_calls }
 import ./model { Bodies, Body }
 import ./reachable { reachable_floors }
@@ -140,7 +139,7 @@ test "the chicken plucker, which every caller learns, comes back to the corner" 
 }
 
 fn bodies(floor: Floor) -> Bodies {
-  arrays.map(Dancer.all, dancer => {
+  Dancer.all.map(dancer => {
     (spot, facing) = (floor.spot(dancer), floor.facing(dancer))
     Body { x: 2 * spot.column - 3, y: 3 - 2 * spot.row, dx: facing.columns, dy: -facing.rows }
   })

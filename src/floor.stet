@@ -3,7 +3,6 @@
 // There are always eight places around the middle of the floor, with a dancer in each. A call can
 // only exchange two dancers, move everyone round, or change the shape that the places make. None of
 // those can put two dancers on one spot, so no call can, including one that's added later.
-import arrays
 import ./dancers { Dancer }
 import ./grid { Direction, Spot }
 
@@ -99,7 +98,9 @@ pub fn Floor.face(edit self, dancer: Dancer, direction: Direction) {
 pub fn Floor.exchange(edit self, one: Dancer, other: Dancer) { @places.swap(Int(one), Int(other)) }
 
 pub fn Floor.move_round(edit self, shift: Shift) {
-  @places = arrays.map(@places, place => shifted(place, shift))
+  var moved = @places
+  for at, place in @places { moved[at] = shifted(place, shift) }
+  @places = moved
 }
 
 pub fn Floor.reshape(edit self, shape: Shape) { @shape = shape }

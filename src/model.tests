@@ -1,7 +1,6 @@
 // The calls again, from each dancer's point of view: so many steps forward and sideways, and a
 // turn. This knows nothing of shapes, places or exchanges, and calls none of the code that it
 // checks.
-import arrays
 import ./calls { Call, Figure }
 import ./pairs { Who }
 
@@ -9,7 +8,7 @@ import ./pairs { Who }
 pub data Body { x: Int, y: Int, dx: Int, dy: Int }
 
 // A, a, B, b, C, c, D, d.
-pub type Bodies = [Body; 8]
+pub type Bodies = List<Body>
 
 const everyone = [0, 1, 2, 3, 4, 5, 6, 7]
 
@@ -84,13 +83,13 @@ fn is_called(set: Bodies, who: Who, me: Int) -> Bool {
   }
 }
 
-fn opposite(set: Bodies, called: [Bool; 8], me: Int) -> Int? {
+fn opposite(set: Bodies, called: [Bool], me: Int) -> Int? {
   other = try set.find(set[me].walk(1).turn(2))
   if called[other] { other } else { none }
 }
 
 // How many spots to the right my partner is, when the called dancers of my line pair off.
-fn partner_offset(set: Bodies, called: [Bool; 8], me: Int) -> Int? {
+fn partner_offset(set: Bodies, called: [Bool], me: Int) -> Int? {
   var line = List<Int>()
   for offset in -3..=3 {
     beside = set[me].walk(0, offset)
@@ -105,7 +104,7 @@ fn partner_offset(set: Bodies, called: [Bool; 8], me: Int) -> Int? {
 }
 
 // 1 if I'm the left half of a couple, and -1 if I'm the right half.
-fn couple_side(set: Bodies, called: [Bool; 8], me: Int) -> Int? {
+fn couple_side(set: Bodies, called: [Bool], me: Int) -> Int? {
   side = try partner_offset(set, called, me)
   if side.abs() == 1 and set.has(set[me].walk(0, side)) { side } else { none }
 }
@@ -114,7 +113,7 @@ fn provided(condition: Bool, body: Body) -> Body? {
   if condition { body } else { none }
 }
 
-fn my_part(set: Bodies, called: [Bool; 8], figure: Figure, me: Int) -> Body? {
+fn my_part(set: Bodies, called: [Bool], figure: Figure, me: Int) -> Body? {
   body = set[me]
   hand = if is_boy(me) { 1 } else { -1 }  // The side that my partner is on at home.
   match figure {
@@ -193,7 +192,7 @@ pub fn after(before: Bodies, call: Call) -> Bodies? {
     | :promenade | :bend_the_line | :trade_by
   if is_for_all and call.who is not :everyone { return none }
   if is_square(before) and call.who is :centers | :ends { return none }
-  called = arrays.map(everyone, me => is_called(before, call.who, me))
+  called = everyone.map(me => is_called(before, call.who, me))
 
   var set = before
   needs_to_meet = call.figure is :pass_through | :dosado | :star_through | :square_through
@@ -202,7 +201,7 @@ pub fn after(before: Bodies, call: Call) -> Bodies? {
   if needs_to_meet
       and is_square(set)
       and everyone.all(me => not called[me] or set[me].depth() == 3) {
-    set = arrays.map(everyone, me => if called[me] { before[me].walk(1) } else { before[me] })
+    set = everyone.map(me => if called[me] { before[me].walk(1) } else { before[me] })
     if set.any(one => set.count(other => other.is_at(one)) > 1) { return none }
   }
 
@@ -213,8 +212,7 @@ pub fn after(before: Bodies, call: Call) -> Bodies? {
 
   // Centers with an empty wall before or behind them go to it, if the ends have the other two
   // walls.
-  squared =
-    arrays.map(ended, body => if body.is_center() { body.walk(-body.depth()) } else { body })
+  squared = ended.map(body => if body.is_center() { body.walk(-body.depth()) } else { body })
   is_clear =
     squared.all(one => one.depth().abs() == 3 and squared.count(other => other.is_at(one)) == 1)
   if is_clear { squared } else { ended }
