@@ -22,6 +22,7 @@ const other_names: List<(Figure, Text)> = [
   (:dosado, "dosido"),
   (:square_through, "square through 4"),
   (:square_through, "square through four"),
+  (:ladies_chain, "four ladies chain"),
   (:ladies_chain, "girls chain"),
   (:trade, "partner trade"),
   (:turn_back, "u turn back"),

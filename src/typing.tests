@@ -7,6 +7,7 @@ test "every call can be typed as the screen writes it" {
 test "callers' own spellings are understood" {
   expect parse("  HEADS  Square Thru 4 ").words() == "heads square through"
   expect parse("head ladies chain").words() == "heads ladies chain"
+  expect parse("four ladies chain").words() == "ladies chain"
   expect parse("Do-si-do").words() == "dosado"
   expect parse("ladies U-turn back").words() == "girls turn back"
   expect parse("all circle left").words() == "circle left"
