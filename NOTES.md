@@ -13,3 +13,14 @@
 5. Whatever I've called, there's still a way home.
 6. Only a sequence that really brings everyone home is saved as a calling note.
 7. Saving a note never loses the notes that I already have.
+
+## Other rules
+- Home means that everyone is on their own spot and facing in.
+- A session opens on an easy scramble. The shortest way home is 2 calls on easy, 3 or 4 on medium, and 5 to 7 on hard.
+- Dancers who face across the square step into the middle for a call that needs them face to face. Centers who finish a call with an empty wall before or behind them step out to it, unless the ends stand as in lines.
+- Square through is always four hands. Right and left through and ladies chain need each girl on a boy's right.
+- Allemande left ends in a square. If the new couples would be between walls, they move on counterclockwise to the next.
+- Digits and ? are commands only while the line is empty. A new round drops an unsaved sequence without asking.
+- A call takes effect at once. One that's entered while the dancers are still moving cuts that animation short.
+- Calling can go on after the dancers are home, and the sequence can be saved whenever they're home again. Hints don't stop it from being saved.
+- A note that the file already holds isn't added again.

@@ -4,3 +4,9 @@ stet 55 sha384:26ddffcae810c9e652173bd82c143449b901fbec22662ef3d37be99e9c436ea6b
 limits src/main.stet
   may edit args, calling-notes.txt
   only src/notes may use files
+
+// The script prepares a notes file, and reads what the program added to it.
+limits test/run.stet
+  may edit calling-notes.txt
+  may run $PROGRAM *
+  only test/run may use files

@@ -1,7 +1,6 @@
 // Types into the built program, PROGRAM, on a terminal of its own, and checks what it draws.
-//
-// Keep this to starting, a key or two and quitting. Test whole screens with a ui.Session.
 import exec
+import io
 import net
 import settings
 import tasks
@@ -17,6 +16,9 @@ fn wait_for(terminal: net.Conn, edit screen: tui.Pane, text: Str) {
 
 fn main() {
   program = settings.program("PROGRAM") else panic("PROGRAM isn't set")
+  old_notes = "From home, in 1 call:\n  1. heads dosado\n\n".repeat(20_000)
+  io.save("calling-notes.txt", old_notes)
+
   options = exec.Start {
     input: :terminal,
     output: :terminal,
@@ -29,8 +31,21 @@ fn main() {
   terminal = Exec.stream(child, :input) else panic("it has no terminal")
   var screen = tui.Pane.new(80, 24, 0)
   wait_for(terminal, edit screen, "[A]")
-  terminal.add("turn back\r".bytes)
-  wait_for(terminal, edit screen, "1. turn back")
+  terminal.add("0".bytes)
+  for round in 1..=100 {
+    terminal.add("heads square through\rallemande left\rpromenade\r".bytes)
+    wait_for(terminal, edit screen, "Everyone's home, in {3 * round} calls!")
+  }
+
+  terminal.add("\x13".bytes)  // Ctrl-S, which the terminal mustn't take as flow control
+  wait_for(terminal, edit screen, "Saved in calling-notes.txt.")
+  saved = io.read_text("calling-notes.txt")
+  if not (saved.starts_with(old_notes) and saved.ends_with("300. promenade\n")) {
+    panic("the note wasn't added")
+  }
+
+  terminal.add("\x0f\x1b[F".bytes)  // Ctrl-O, and End
+  wait_for(terminal, edit screen, "│   300. promenade")
   terminal.add("\x11".bytes)  // Ctrl-Q
 
   // Read to the end, since it can't end while the terminal's buffer is full.
