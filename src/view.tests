@@ -164,8 +164,11 @@ test "all of the help fits on the screen" {
   for line in help.lines() { expect screen.contains(line) }
 }
 
+// Most choices type a whole call, and each of its keys draws the screen.
+type Choices = List<u8> where it.size <= 60
+
 test "no keys, on a screen of any size, put two dancers on one spot" (
-  choices: List<u8>,
+  choices: Choices,
   columns: u8,
   rows: u8,
 ) {
