@@ -20,7 +20,7 @@ pub type App {
   // This is none on the open floor, where the dancers begin at home.
   pub readonly scramble: Scramble? = none,
   pub readonly sequence: Sequence,
-  pub motion: Motion,
+  pub readonly motion: Motion,
   pub readonly message: Message = Message { text: "" },
   pub typed: Text = "",
   pub page: Page? = none,
@@ -29,6 +29,9 @@ pub type App {
 }
   // A round begins from its scramble, so the scramble's way home is the round's.
   claim @sequence.start == (@scramble?.floor else Floor.home())
+
+  // **The picture comes to rest where the dancers really are.**
+  claim @motion.resting_floor() == @sequence.floor
 
 pub fn App.new(seed: Int) -> App {
   var app = App {
@@ -113,6 +116,8 @@ pub fn App.undo(edit self) {
   @motion = Motion.new(@sequence.floor)
   @say(:plain, "Took back {undone.words()}.")
 }
+
+pub fn App.tick(edit self) { @motion.tick() }
 
 pub fn App.say(edit self, tone: Tone, text: Str) { @message = Message { tone, text } }
 

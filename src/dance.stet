@@ -22,6 +22,9 @@ pub type Routine { pub readonly floor: Floor, pub readonly beats: List<Beat> = [
 pub fn perform(floor: Floor, call: Call) -> Routine {
   claim never panics
 
+  // The last beat shows where the call really ends.
+  claim if succeeds { result.beats.last()?.floor == result.floor }
+
   // Nobody is sent to meet a dancer who isn't there. In a square they may step in first.
   claim if floor.shape is not :square and not pairs.all_have_opposites(floor, call.who) {
     if call.figure is :pass_through | :star_through | :right_and_left_through | :square_through

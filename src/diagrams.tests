@@ -23,6 +23,27 @@ pub fn floor_of(drawn: Str) -> Floor {
   floor
 }
 
+const arrows = [("^", '▲', 0, -1), (">", '►', 2, 0), ("v", '▼', 0, 1), ("<", '◄', -2, 0)]
+
+// Sketches the dancers in a picture of the usual size, whose first spot is at (`left`, `top`).
+pub fn sketch_of_picture(picture: Str, left: Int, top: Int) -> Text {
+  cells = picture.lines().map(line => line.char_list())
+  rows = [0, 1, 2, 3].map(
+    row => [0, 1, 2, 3]
+      .map(column => {
+        (x, y) = (left + 8 * column, top + 3 * row)
+        var seen = "{cells[y][x]}".replace("·", ".")
+        for (sign, arrow, across, down) in arrows {
+          if cells[y + down].get(x + across) == arrow { seen += sign }
+        }
+
+        seen
+      })
+      .join(" ")
+  )
+  rows.join(" / ")
+}
+
 pub const home = ". cv Cv . / D> . . b< / d> . . B< / . A^ a^ ."
 pub const facing_lines = ". . . . / dv Dv cv Cv / A^ a^ B^ b^ / . . . ."
 pub const lines_facing_out = ". . . . / A^ a^ B^ b^ / dv Dv cv Cv / . . . ."

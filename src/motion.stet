@@ -14,12 +14,23 @@ pub data Pose { column: F64, row: F64, facing: Direction }
 
 // `floor` is where the first of `beats` begins, and `ticks` is how much of that has been played.
 pub type Motion { floor: Floor, beats: List<Beat>, ticks: Size = 0 }
+  claim @ticks < ticks_per_beat and (@ticks == 0 or not @beats.is_empty())
 
 pub fn Motion.new(floor: Floor, take beats: List<Beat> = []) -> Motion { Motion { floor, beats } }
 
 pub fn Motion.is_still(self) -> Bool { @beats.is_empty() }
 
+// Where the picture will be once every beat has been played.
+pub spec fn Motion.resting_floor(self) -> Floor { @beats.last()?.floor else @floor }
+
+spec fn Motion.ticks_left(self) -> Int { @beats.size * ticks_per_beat - @ticks }
+
 pub fn Motion.tick(edit self) {
+  claim @resting_floor() == (old self).resting_floor()
+
+  // The dancers always come to rest.
+  claim (old self).is_still() or 0 <= @ticks_left() < (old self).ticks_left()
+
   if @beats.is_empty() { return }
   @ticks += 1
   if @ticks >= ticks_per_beat {
@@ -29,6 +40,13 @@ pub fn Motion.tick(edit self) {
 }
 
 pub fn Motion.pose(self, dancer: Dancer) -> Pose {
+  // Dancers who have stopped are drawn on their own spots, facing their own ways.
+  claim if @is_still() {
+    result.column == F64(@resting_floor().spot(dancer).column)
+      and result.row == F64(@resting_floor().spot(dancer).row)
+      and result.facing == @resting_floor().facing(dancer)
+  }
+
   beat = @beats.first() else Beat { floor: @floor, swerve: :straight }
   (from, to) = (@floor.spot(dancer), beat.floor.spot(dancer))
   (east, south) = (to.column - from.column, to.row - from.row)

@@ -1,6 +1,6 @@
-import ./calls { Call }
+import ./calls { Call, all_calls }
 import ./dance
-import ./diagrams { facing_lines, floor_of }
+import ./diagrams { corner_box, facing_lines, floor_of, home, sketch, sketch_of_picture, waves }
 import ./motion { ticks_per_beat }
 
 fn drawn(motion: Motion, size: (Int, Int) = (34, 14)) -> List<Text> {
@@ -47,6 +47,29 @@ test "the picture comes to rest where the call ends" {
   ended = after_ticks(Floor.home(), call, 100)
   expect ended.is_still()
   expect drawn(ended) == drawn(Motion.new(dance.perform(Floor.home(), call).floor))
+}
+
+test "after any call, the dancers are drawn where they stand, facing as they do" {
+  starts = [
+    home,
+    facing_lines,
+    corner_box,
+    waves,
+    ". c> C< . / Dv . . bv / d^ . . B^ / . A> a< .",
+    ". . . . / c< D> b< C> / A< d> B< a> / . . . .",
+  ]
+
+  var figures_seen = Set<calls.Figure>()
+  for start in starts {
+    for call in all_calls {
+      ended = dance.after(floor_of(start), call) else continue
+      picture = drawn(after_ticks(floor_of(start), call, 100)).join("\n")
+      expect sketch_of_picture(picture, 4, 2) == sketch(ended)
+      figures_seen.add(call.figure)
+    }
+  }
+
+  expect figures_seen.size == calls.Figure.all.size
 }
 
 test "a small frame still shows every dancer and every arrow" {

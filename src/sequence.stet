@@ -23,6 +23,7 @@ pub fn Sequence.new(start: Floor) -> Sequence { Sequence { start, calls: [], flo
 pub fn Sequence.add(edit self, call: Call) -> List<Beat> {
   claim succeeds == (dance.after(old @floor, call) is not none)
   claim if succeeds { @start == old @start and @calls == old @calls + [call] }
+  claim if succeeds { result.last()?.floor == @floor }
   claim if fails { identical(self, old self) }
 
   routine = dance.perform(@floor, call)

@@ -48,7 +48,7 @@ pub fn show(edit app: App, notes_path: Path) {
   if ui.is_pressed(:char('s'), mods: :ctrl) { save_note(edit app, notes_path) }
   if ui.is_pressed(:char('o'), mods: :ctrl) { open_notes(edit app, notes_path) }
   if ui.is_pressed(:char('q'), mods: :ctrl) { ui.quit() }
-  if not app.motion.is_still() and ui.every("motion", tick) { app.motion.tick() }
+  if not app.motion.is_still() and ui.every("motion", tick) { app.tick() }
   page_dialog(edit app)
 }
 
