@@ -105,7 +105,12 @@ fn Routine.face_each_other(edit self, movers: [Pair]) {
 fn Routine.step_in(edit self, who: Who) -> Who {
   if @floor.shape is not :square { return who }
   called = Dancer.all.filter(dancer => who.includes(@floor, dancer))
-  if not called.all(dancer => faces_in(@floor, dancer)) { return who }
+  if not called.any(dancer => faces_in(@floor, dancer)) { return who }
+
+  // Those who face across aren't to blame if the others keep them from stepping in.
+  for dancer in called {
+    if not faces_in(@floor, dancer) { fail Refusal.not_facing_in(dancer) }
+  }
 
   north_or_south = called.count(dancer => @floor.facing(dancer).is_parallel_to(:north))
   if 0 < north_or_south < called.size { fail Refusal.would_collide }

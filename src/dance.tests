@@ -1,7 +1,9 @@
 import ./calls { Figure, all_calls }
-import ./model { Bodies, Body }
+import ./model
 import ./reachable { reachable_floors }
-import ./diagrams { corner_box, facing_lines, floor_of, home, lines_facing_out, sketch, waves }
+import ./diagrams {
+  bodies, corner_box, facing_lines, floor_of, home, lines_facing_out, sketch, waves,
+}
 
 fn danced(from: Str, who: Who, figure: Figure) -> Text {
   sketch(perform(floor_of(from), Call { who, figure }).floor)
@@ -12,6 +14,11 @@ test "pass through" {
   expect danced(home, :heads, :pass_through) == ". A^ a^ . / D> . . b< / d> . . B< / . cv Cv ."
   expect danced(lines_facing_out, :everyone, :pass_through) fails :facing_nobody(:boy_a)
   expect danced(home, :everyone, :pass_through) fails :would_collide
+}
+
+test "dancers who face across the square aren't blamed for those who don't" {
+  heads_turned = ". c> C< . / D> . . b< / d> . . B< / . A> a< ."
+  expect danced(heads_turned, :everyone, :pass_through) fails :not_facing_in(:boy_a)
 }
 
 test "dosado ends where it began" {
@@ -76,6 +83,7 @@ test "trade by" {
   passed = danced(corner_box, :everyone, :pass_through)
   expect danced(passed, :everyone, :trade_by) == ". . . . / A> b< D> a< / c> B< d> C< / . . . ."
   expect danced(corner_box, :everyone, :trade_by) fails :not_trade_by(:boy_a)
+  expect danced(home, :everyone, :trade_by) fails :trade_by_in_square
 }
 
 test "centers who finish sideways to the ends step back out to the square" {
@@ -136,13 +144,6 @@ test "the chicken plucker, which every caller learns, comes back to the corner" 
   }
 
   expect floor == corner_box
-}
-
-fn bodies(floor: Floor) -> Bodies {
-  Dancer.all.map(dancer => {
-    (spot, facing) = (floor.spot(dancer), floor.facing(dancer))
-    Body { x: 2 * spot.column - 3, y: 3 - 2 * spot.row, dx: facing.columns, dy: -facing.rows }
-  })
 }
 
 test "every call from every position is danced or refused as the model says" {

@@ -2,6 +2,7 @@
 import ./dancers { Dancer }
 import ./floor { Floor }
 import ./grid { Direction, Spot }
+import ./model { Bodies, Body }
 
 // The rows are as `Floor.diagram` draws them, with a slash between each and the next.
 pub fn sketch(floor: Floor) -> Text {
@@ -21,6 +22,14 @@ pub fn floor_of(drawn: Str) -> Floor {
 
   expect sketch(floor) == drawn
   floor
+}
+
+// The same dancers, for the model.
+pub fn bodies(floor: Floor) -> Bodies {
+  Dancer.all.map(dancer => {
+    (spot, facing) = (floor.spot(dancer), floor.facing(dancer))
+    Body { x: 2 * spot.column - 3, y: 3 - 2 * spot.row, dx: facing.columns, dy: -facing.rows }
+  })
 }
 
 const arrows = [("^", '▲', 0, -1), (">", '►', 2, 0), ("v", '▼', 0, 1), ("<", '◄', -2, 0)]

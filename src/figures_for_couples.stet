@@ -79,7 +79,7 @@ fn Routine.bend_the_line(edit self) {
 }
 
 fn Routine.trade_by(edit self) {
-  if @floor.shape is :square { fail Refusal.no_centers }
+  if @floor.shape is :square { fail Refusal.trade_by_in_square }
   for dancer in Dancer.all {
     is_center = @floor.spot(dancer).is_central()
     is_ready = faces_lengthwise(@floor, dancer) and faces_middle(@floor, dancer) == is_center

@@ -10,11 +10,11 @@ pub data Body { x: Int, y: Int, dx: Int, dy: Int }
 // A, a, B, b, C, c, D, d.
 pub type Bodies = List<Body>
 
-const everyone = [0, 1, 2, 3, 4, 5, 6, 7]
+pub const everyone = [0, 1, 2, 3, 4, 5, 6, 7]
 
-fn is_boy(me: Int) -> Bool { me % 2 == 0 }
+pub fn is_boy(me: Int) -> Bool { me % 2 == 0 }
 
-fn Body.walk(self, forward: Int, right: Int = 0) -> Body {
+pub fn Body.walk(self, forward: Int, right: Int = 0) -> Body {
   Body {
     ..self,
     x: @x + 2 * (forward * @dx + right * @dy),
@@ -23,7 +23,7 @@ fn Body.walk(self, forward: Int, right: Int = 0) -> Body {
 }
 
 // Turns on the spot, by quarters to the right.
-fn Body.turn(self, quarters: Int) -> Body {
+pub fn Body.turn(self, quarters: Int) -> Body {
   var body = self
   for _ in 0..quarters.floor_mod(4) { body = Body { ..body, dx: body.dy, dy: -body.dx } }
   body
@@ -39,16 +39,16 @@ fn Body.orbit(self, quarters: Int) -> Body {
   body
 }
 
-fn Body.is_at(self, other: Body) -> Bool { @x == other.x and @y == other.y }
+pub fn Body.is_at(self, other: Body) -> Bool { @x == other.x and @y == other.y }
 
-fn Body.is_center(self) -> Bool { @x.abs() == 1 and @y.abs() == 1 }
+pub fn Body.is_center(self) -> Bool { @x.abs() == 1 and @y.abs() == 1 }
 
 // How far ahead the middle is. It's 3 for someone at a wall who faces in.
-fn Body.depth(self) -> Int { -(@x * @dx + @y * @dy) }
+pub fn Body.depth(self) -> Int { -(@x * @dx + @y * @dy) }
 
 // Which eighth of the floor a dancer is in, counterclockwise from A's home. A center is on the edge
 // between two, and gets the one that the end beside them isn't in.
-fn eighth(set: Bodies, me: Int) -> Int {
+pub fn eighth(set: Bodies, me: Int) -> Int {
   var body = set[me]
   if body.is_center() {
     if set.any(other => other.x == 3) { body.y *= 3 } else { body.x *= 3 }
@@ -57,14 +57,14 @@ fn eighth(set: Bodies, me: Int) -> Int {
   everyone.find_where(n => at_wall(n).is_at(body)) else panic("off the floor")
 }
 
-fn at_wall(eighth: Int) -> Body {
+pub fn at_wall(eighth: Int) -> Body {
   n = eighth.floor_mod(8)
   Body { x: 2 * (n % 2) - 1, y: -3, dx: 0, dy: 1 }.orbit(n / 2)
 }
 
-fn is_square(set: Bodies) -> Bool { not set.any(body => body.is_center()) }
+pub fn is_square(set: Bodies) -> Bool { not set.any(body => body.is_center()) }
 
-fn is_lines(set: Bodies) -> Bool {
+pub fn is_lines(set: Bodies) -> Bool {
   not is_square(set)
     and set.all(body => body.depth().abs() == 1 and body.dx.abs() == set[0].dx.abs())
 }
@@ -73,7 +73,7 @@ fn can_see_each_other(a: Body, b: Body) -> Bool {
   (b.x - a.x) * a.dx + (b.y - a.y) * a.dy >= 0 and (a.x - b.x) * b.dx + (a.y - b.y) * b.dy >= 0
 }
 
-fn is_called(set: Bodies, who: Who, me: Int) -> Bool {
+pub fn is_called(set: Bodies, who: Who, me: Int) -> Bool {
   is_head = if is_square(set) { set[me].x.abs() == set[0].x.abs() } else { me % 4 < 2 }
   match who {
     :everyone => true
@@ -186,11 +186,14 @@ fn my_part(set: Bodies, called: [Bool], figure: Figure, me: Int) -> Body? {
   }
 }
 
+pub fn is_for_all(figure: Figure) -> Bool {
+  figure is :circle_left | :circle_right | :allemande_left | :right_and_left_grand | :promenade
+    | :bend_the_line | :trade_by
+}
+
 // Returns none if the call has to be refused.
 pub fn after(before: Bodies, call: Call) -> Bodies? {
-  is_for_all = call.figure is :circle_left | :circle_right | :allemande_left | :right_and_left_grand
-    | :promenade | :bend_the_line | :trade_by
-  if is_for_all and call.who is not :everyone { return none }
+  if is_for_all(call.figure) and call.who is not :everyone { return none }
   if is_square(before) and call.who is :centers | :ends { return none }
   called = everyone.map(me => is_called(before, call.who, me))
 

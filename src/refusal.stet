@@ -13,6 +13,7 @@ pub type Refusal =
   | not_facing_in(Dancer)
   | not_in_lines
   | not_trade_by(Dancer)
+  | trade_by_in_square
   | no_ring
   | not_in_square
   | corner_is_boy(Dancer, Dancer)
@@ -39,8 +40,9 @@ pub fn Refusal.reason(self) -> Text {
     :not_facing_in(dancer) => "{dancer.badge()} isn't facing in."
     :not_in_lines => "The dancers aren't shoulder to shoulder in two lines of four."
     :not_trade_by(dancer) => "The centers must face each other, with the ends behind them facing out. {dancer.badge()} faces the wrong way."
+    :trade_by_in_square => "Trade by takes centers and ends, and a square has neither."
     :no_ring => "All eight can join hands only from a square or from facing lines."
-    :not_in_square => "The dancers aren't in a square. Allemande left or a circle would make one."
+    :not_in_square => "The dancers aren't in a square. Allemande left and the circles end in one."
     :corner_is_boy(boy, corner) =>
       "The next dancer clockwise from {boy.badge()} has to be a girl, but it's {corner.badge()}."
     :back_to(dancer, other) => "{dancer.badge()} is turned away from {other.badge()}."
