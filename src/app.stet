@@ -83,6 +83,9 @@ pub fn App.call_typed(edit self) {
 }
 
 fn App.welcome_home(self) -> Text {
+  // The only calls that it lists are the scramble's own way home.
+  claim before in_words(listed) { @scramble is some(round) and listed == round.way_home }
+
   used = @sequence.calls.size
   welcome = "Everyone's home, in {used.with_noun("call", "calls")}!"
   scramble = @scramble else return welcome
@@ -100,6 +103,9 @@ fn App.way_home(self) -> List<Call> {
 
 // Gives away one call, and then, if asked again at the same position, all of them.
 pub fn App.hint(edit self) {
+  claim before in_words(listed) { danced(old @sequence.floor, listed) == some(Floor.home()) }
+  claim identical(@sequence, old @sequence)
+
   way = @way_home()
   first = way.first() else return @say(:plain, "The dancers are home already.")
   if @hinted_at == @sequence.floor { return @say(:plain, "The way home: {in_words(way)}.") }

@@ -134,6 +134,38 @@ test "a second hint shows the whole way, from wherever the caller has strayed" {
   expect practice.press(hint).contains("The dancers are home already.")
 }
 
+test "the shorter way that's shown after a detour brings the same scramble home" {
+  var practice = Practice.new()
+  (key, level) = each(("1", "easy"), ("2", "medium"), ("3", "hard"))
+  best = between(practice.press(key), "{level} scramble, ", " calls")
+  hinted = between(practice.press("turn back\rturn back\r{hint}{hint}"), "The way home: ", ".")
+  welcome = practice.press(hinted.replace(", ", "\r") + "\r")
+  used = practice.app.sequence.calls.size
+  shorter = between(welcome, "home, in {used} calls! It can be done in {best}: ", ". Ctrl-S saves")
+
+  _ = practice.press(undo.repeat(used))
+  again = practice.press(shorter.replace(", ", "\r") + "\r")
+  expect again.contains("Everyone's home, in {best} calls! There's no shorter way.")
+}
+
+test "the wordiest way home fits on the screen" {
+  // This was the longest of all the positions' ways home, when they were measured.
+  way = "heads turn back, centers square through, heads turn back, sides trade, centers right and left through, girls half sashay, sides star through"
+  message = "Everyone's home, in 1000 calls! It can be done in 7: {way}. Ctrl-S saves your calls."
+  var practice = Practice.new()
+  practice.app.say(:good, message)
+  expect practice.press("").words().list().join(" ").contains(message)
+}
+
+test "a first hint gives away only one call, at each new position and in each new round" {
+  var practice = Practice.new()
+  expect practice.press("heads square thru\r{hint}")
+    .contains("Home is 2 calls away. Try allemande left,")
+  expect practice.press(hint).contains("The way home: allemande left, promenade.")
+  expect practice.press("0heads square thru\r{hint}").contains("Try allemande left,")
+  expect practice.press("allemande left\r{hint}").contains("Home is 1 call away. Try promenade,")
+}
+
 test "a digit inside a call doesn't begin a new round" {
   var practice = Practice.new()
   expect practice.press("trade\rsquare thru 3\r").contains("The dancers don't know that one.")
