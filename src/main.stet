@@ -7,7 +7,11 @@ import screen_io { ScreenIo }
 import terminal
 import extra/term_ui as ui
 import ./app { App }
+import ./notes
 import ./view
+
+// Nothing else touches a file, so what these two claim holds for the whole program.
+claim never uses files except [notes.save, notes.read_lines]
 
 // A practice floor for square dance callers.
 data Options {

@@ -1,6 +1,7 @@
 // Calling notes. They're plain text that the program adds to and never parses, so the caller can
 // print the file, or write in it.
 import io
+import ./calls { Call }
 import ./floor { Floor }
 import ./sequence { Sequence, danced }
 
@@ -14,13 +15,21 @@ pub fn save(path: Path, sequence: Sequence) {
   }
 
   claim if succeeds { io.update returned _ }
+  claim never uses files except [io.update]
 
   if not sequence.is_success() { fail NotHome {} }
-  note = written(sequence)
-  io.update(path, wait: 2s, had => with_note(had else [], note))
+  io.update(path, wait: 2s, had => {
+    // **What's written keeps all that the file held, and has this sequence's note.**
+    claim result.starts_with(had else []) and result.contains(written(sequence))
+
+    with_note(had else [], written(sequence))
+  })
 }
 
 fn written(sequence: Sequence) -> Text {
+  // The note ends with every call, in order, however many there are.
+  claim result.bytes.ends_with(numbered(sequence.calls))
+
   count = sequence.calls.size.with_noun("call", "calls")
   var note = ""
   if sequence.start.is_home() {
@@ -30,8 +39,19 @@ fn written(sequence: Sequence) -> Text {
     for line in sequence.start.diagram() { note += "    {line}\n" }
   }
 
-  for at, call in sequence.calls { note += "  {at + 1}. {call.words()}\n" }
+  spec heading = note
+  for at, call in sequence.calls {
+    invariant note.bytes == heading.bytes + numbered(sequence.calls[..at])
+
+    note += "  {at + 1}. {call.words()}\n"
+  }
+
   note
+}
+
+spec fn numbered(calls: [Call]) -> [u8] {
+  last = calls.last() else return []
+  numbered(calls[..calls.size - 1]) + "  {calls.size}. {last.words()}\n".bytes
 }
 
 // A note that's there already isn't repeated, so it's safe to try again after a failure.
@@ -51,6 +71,8 @@ fn with_note(had: [u8], note: [u8]) -> List<u8> {
 }
 
 pub fn read_lines(path: Path) -> List<Text> {
+  claim never uses files except [files.read]
+
   contents = io.read(path) catch io.Error { reason: :missing, .. } { return [] }
   text = contents.utf8_lossy()
   text.lines().map(line => copy line)

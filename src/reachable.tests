@@ -1,5 +1,5 @@
 // There are few enough positions for a test to try every one.
-import ./calls { all_calls }
+import ./calls { Call, all_calls }
 import ./dance
 import ./floor { Floor }
 
@@ -16,4 +16,23 @@ pub fn reachable_floors() -> Map<Floor, List<Floor>> {
   }
 
   sources
+}
+
+// Maps each of those floors that has a way home to a shortest one. This works backward from home,
+// where the solver works forward.
+pub fn ways_home() -> Map<Floor, List<Call>> {
+  sources = reachable_floors()
+  var ways = Map<Floor, List<Call>>(), waiting = Deque.of([Floor.home()])
+  ways[Floor.home()] = []
+  while waiting.pop_front() is some(to) {
+    for from in sources.get(to) else panic("it was reached") {
+      if ways.has(from) { continue }
+      first =
+        all_calls.first_where(call => dance.after(from, call) == to) else panic("a call led here")
+      ways[from] = [first] + (ways.get(to) else panic("it was added before it waited"))
+      waiting.push_back(from)
+    }
+  }
+
+  ways
 }
