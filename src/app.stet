@@ -97,6 +97,7 @@ fn in_words(calls: [Call]) -> Text { calls.map(call => call.words()).join(", ") 
 
 fn App.way_home(self) -> List<Call> {
   claim danced(@sequence.floor, result) == some(Floor.home())
+  claim solver.takes_at_least(@sequence.floor, result.size)
 
   solver.way_home(@sequence.floor) else panic("every floor that calls can reach has a way home")
 }

@@ -23,7 +23,13 @@ pub type Scramble {
   // **Every scramble starts away from home, and comes with a way home that works.**
   claim not @floor.is_home() and danced(@floor, @way_home) == some(Floor.home())
 
+  // The screen says that it can't be done in fewer calls.
+  claim solver.takes_at_least(@floor, @way_home.size)
+  claim @level.fewest <= @way_home.size <= @level.most
+
 pub fn Scramble.new(level: Level, edit rng: Rng) -> Scramble {
+  claim result.level == level
+
   loop {
     floor = mix(level, edit rng)
     if floor.is_home() { continue }

@@ -49,7 +49,8 @@ pub fn Sequence.undo(edit self) -> Call? {
 
 // Returns a longer sequence, or none if the call is refused.
 pub fn Sequence.followed_by(self, call: Call) -> Sequence? {
-  claim if result is some(longer) { longer.start == @start }
+  claim result?.floor == dance.after(@floor, call)
+  claim if result is some(longer) { longer.start == @start and longer.calls == @calls + [call] }
 
   floor = try dance.after(@floor, call)
   Sequence { start: @start, calls: @calls + [call], floor }
