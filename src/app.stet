@@ -1,6 +1,7 @@
 // The state of a practice session, and what the caller can do to it. There are no ports here.
 import random { Rng }
 import ./calls { Call }
+import ./dance
 import ./floor { Floor }
 import ./motion { Motion }
 import ./scramble { Level, Scramble }
@@ -65,6 +66,17 @@ fn App.begin(edit self, take scramble: Scramble?) {
 
 // Calls what has been typed. A line that isn't understood stays, so that it can be corrected.
 pub fn App.call_typed(edit self) {
+  // The call that was typed is the one that's danced, or else nobody moves and the caller is told.
+  claim if not (old @typed).is_blank()
+      and typing.parse(old @typed) returns call
+      and dance.after(old @sequence.floor, call) is some(ended) {
+    @sequence.floor == ended and @sequence.calls == old @sequence.calls + [call]
+  } else {
+    identical(@sequence, old @sequence)
+      and identical(@motion, old @motion)
+      and ((old @typed).is_blank() or @message.tone is :bad)
+  }
+
   if @typed.is_blank() { return }
   call = typing.parse(@typed) catch unclear { return @say(:bad, unclear.reason()) }
   @typed.clear()
