@@ -62,6 +62,8 @@ pub fn at_wall(eighth: Int) -> Body {
   Body { x: 2 * (n % 2) - 1, y: -3, dx: 0, dy: 1 }.orbit(n / 2)
 }
 
+pub fn home() -> Bodies { everyone.map(me => at_wall(me)) }
+
 pub fn is_square(set: Bodies) -> Bool { not set.any(body => body.is_center()) }
 
 pub fn is_lines(set: Bodies) -> Bool {

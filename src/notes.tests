@@ -48,8 +48,6 @@ test "whatever the caller wrote in the file is kept, byte for byte" {
 // What a caller gets from a note: where to stand the dancers, and what to type.
 data Reading { start: Bodies, calls: List<Call> }
 
-fn model_home() -> Bodies { model.everyone.map(me => model.at_wall(me)) }
-
 // Reads a diagram as a person would, with none of the code that drew it.
 fn bodies_in(rows: [Str]) -> Bodies {
   cells = rows.flat_map(row => row.words().list())
@@ -65,7 +63,7 @@ fn read_back(note: Str) -> Reading {
   lines = note.lines()
   (origin, some(count)) = lines[0].cut_text(", in ") else panic("it has no heading")
   (start, numbered) = match origin {
-    "From home" => (model_home(), lines[1..])
+    "From home" => (model.home(), lines[1..])
     "From this scramble" => (bodies_in(lines[1..5]), lines[5..])
     else => panic("it doesn't say where to start")
   }
@@ -84,7 +82,7 @@ fn read_back(note: Str) -> Reading {
 fn Reading.gets_home(self) -> Bool {
   var set = @start
   for call in @calls { set = model.after(set, call) else return false }
-  set == model_home()
+  set == model.home()
 }
 
 test "from every position, a note that's read back and typed in brings the dancers home" {

@@ -1,7 +1,12 @@
 // A Session runs the view with no terminal.
 import system { FakeDisk }
 import ./calls { Figure, explanation }
+import ./dance
 import ./dancers { Dancer }
+import ./diagrams { bodies, sketch, sketch_of_picture }
+import ./floor { Floor }
+import ./model { Bodies }
+import ./pairs { Who }
 
 with Fs, Disk, FileInfo, FileControl = FakeDisk.new()
 
@@ -25,9 +30,11 @@ fn Practice.new() -> Practice {
 // Returns the text on the screen after these keys are typed.
 fn Practice.press(edit self, keys: Str) -> Text {
   @session.send_keys(keys)
-  frame =
-    @session.render((edit provider) => with ui.View = edit provider { show(edit @app, "notes") })
-  frame.text()
+  @frame().text()
+}
+
+fn Practice.frame(edit self) -> tui.Frame {
+  @session.render((edit provider) => with ui.View = edit provider { show(edit @app, "notes") })
 }
 
 // Returns the screen once the dancers have stopped.
@@ -212,5 +219,130 @@ test "no keys, on a screen of any size, put two dancers on one spot" (
     practice.session.advance(tick)
     _ = practice.press(keys[choice % keys.size])
     expect Set.of(Dancer.all.map(dancer => practice.app.sequence.floor.spot(dancer))).size == 8
+  }
+}
+
+// A number chooses among the calls that the model accepts, or among those that it refuses.
+type Step = accepted(u8) | refused(u8) | follow_hint | take_back | keep | open_floor | new_round
+type Steps = List<(Step, Bool)> where it.size <= 12
+
+// The model of a round: where the dancers stood at its start, and after each call.
+type Round { past: List<Bodies> }
+
+fn Round.of(practice: Practice) -> Round { Round { past: [bodies(practice.app.sequence.floor)] } }
+
+fn Round.now(self) -> Bodies { @past[@past.size - 1] }
+
+fn Round.is_won(self) -> Bool { @past.size > 1 and @now() == model.home() }
+
+fn Round.choose(self, choice: u8, is_accepted: Bool) -> Call {
+  options = calls.all_calls.filter(call => (model.after(@now(), call) is not none) == is_accepted)
+  options[Int(choice) % options.size]
+}
+
+fn reason_for_refusing(floor: Floor, call: Call) -> Text {
+  _ = dance.perform(floor, call) catch refusal { return refusal.reason() }
+  panic("the model refuses {call.words()}, but it was danced")
+}
+
+fn Practice.call(edit self, edit round: Round, call: Call) {
+  before = @app.sequence.floor
+  screen = @press("{call.words()}\r")
+  said = screen.words().list().join(" ")
+  if model.after(round.now(), call) is some(ended) {
+    round.past.push(ended)
+    expect said.contains("Everyone's home") == round.is_won() and not said.contains("Refused")
+
+    // The dancers set off from where they stood.
+    expect sketch_of_picture(screen, 5, 4) == sketch(before)
+  } else {
+    expect said.contains("Refused: {call.words()}. {reason_for_refusing(before, call)}")
+  }
+}
+
+fn Practice.take_step(edit self, edit round: Round, step: Step) {
+  match step {
+    :accepted(choice) => @call(edit round, round.choose(choice, is_accepted: true))
+    :refused(choice) => @call(edit round, round.choose(choice, is_accepted: false))
+    :follow_hint => {
+      _ = @press(hint)
+      if round.now() == model.home() { return }
+      way = between(@press(hint), "The way home: ", ".")
+      for line in way.split_text(", ") { @call(edit round, typing.parse(line)) }
+      expect round.is_won()
+    }
+    :take_back => {
+      _ = @press(undo)
+      round.past.truncate(max(round.past.size - 1, 1))
+    }
+    :keep => {
+      had = notes.read_lines("notes")
+      expect @press(save).contains("Saved in") == round.is_won()
+      expect round.is_won() or notes.read_lines("notes") == had
+    }
+    :open_floor => {
+      _ = @press("0")
+      round = Round { past: [model.home()] }
+    }
+    :new_round => {
+      _ = @press("1")
+      round = Round.of(self)
+      expect round.now() != model.home()
+    }
+  }
+}
+
+// A step's Bool says whether the caller waits for the dancers to stop.
+fn check_against_model(steps: [(Step, Bool)]) {
+  var practice = Practice.new(), round = Round { past: [model.home()] }
+  for (step, waits) in steps {
+    practice.take_step(edit round, step)
+    floor = practice.app.sequence.floor
+    expect bodies(floor) == round.now()
+    if not waits {
+      practice.session.advance(tick)
+      continue
+    }
+
+    screen = practice.watch()
+    expect sketch_of_picture(screen, 5, 4) == sketch(floor)
+    expect screen.contains("╭ {formations.name(floor)} ─")
+  }
+}
+
+test "whatever the caller does, the screen shows what the model says" (steps: Steps) {
+  set_time_limit(120s)
+  check_against_model(steps)
+}
+
+test "a long round, with every kind of step, goes as the model says" {
+  set_time_limit(120s)
+  var steps: List<(Step, Bool)> = [(:new_round, true)]
+  for choice in u8(0)..12 {
+    steps += [(:accepted(7 * choice), choice % 3 == 0), (:refused(9 * choice), true)]
+  }
+
+  for step in [Step.keep, :follow_hint, :keep, :take_back, :keep, :open_floor, :keep] {
+    steps.push((step, true))
+  }
+
+  check_against_model(steps)
+}
+
+test "the list says truly who is ready for each call, wherever the dancers have got to" {
+  var practice = Practice.new()
+  _ = practice.press(
+    each("", "heads square thru\r", "heads star thru\r", "heads trade\r", "allemande left\r")
+  )
+  set = bodies(practice.app.sequence.floor)
+  for figure in Figure.all {
+    ready = Who.all.filter(who => model.after(set, Call { who, figure }) is not none)
+    names = if ready.has(:everyone) { "everyone" } else { ready.map(who => who.name).join(", ") }
+    line = if ready.is_empty() { "Nobody is positioned for it." } else { "Ready: {names}" }
+    expect calls_panel(practice.press(down)).ends_with(line)
+
+    runs = practice.frame().runs().flat_map(row => row)
+    listed = runs.first_where(run => run.text.trim() == figure.title) else panic("it isn't listed")
+    expect listed.style.bold == not ready.is_empty() and listed.style.dim == ready.is_empty()
   }
 }
