@@ -77,3 +77,59 @@ test "a small frame still shows every dancer and every arrow" {
   for dancer in Dancer.all { expect picture.contains(dancer.badge()) }
   expect picture.count("▲") == 4 and picture.count("▼") == 4
 }
+
+// The dots and the dancers' letters, row by row, wherever they're drawn.
+fn in_reading_order(picture: [Text]) -> Text {
+  var rows = List<Text>()
+  for line in picture {
+    var row = List<Text>(), previous = ' '
+    for sign in line.chars {
+      if sign == '·' { row.push(".") } else if previous is '[' | '(' { row.push("{sign}") }
+      previous = sign
+    }
+
+    if not row.is_empty() { rows.push(row.join(" ")) }
+  }
+
+  rows.join(" / ")
+}
+
+test "in a frame of any size, each dancer is on the right spot of the grid" {
+  start = each(home, corner_box, ". D> c< . / . d> C< . / . A> b< . / . a> B< .")
+  var spots: Text = start
+  for arrow in ["^", ">", "v", "<"] { spots = spots.replace(arrow, "") }
+  for columns in [22, 34, 75, 200] {
+    for rows in 4..=40 {
+      expect in_reading_order(drawn(Motion.new(floor_of(start)), (columns, rows))) == spots
+    }
+  }
+}
+
+// Where boy A is, half way through each beat of a call for everyone.
+fn path_of_boy_a(from: Str, figure: calls.Figure) -> List<(F64, F64)> {
+  var playing = after_ticks(floor_of(from), Call { figure }, ticks_per_beat / 2)
+  var path = List<(F64, F64)>()
+  while not playing.is_still() {
+    pose = playing.pose(:boy_a)
+    path.push((pose.column, pose.row))
+    for _ in 0..ticks_per_beat { playing.tick() }
+  }
+
+  path
+}
+
+// In these lines he begins at (0, 2), facing north, with his partner on his right.
+test "a dosado goes out by one side and back by the other" {
+  expect path_of_boy_a(facing_lines, :dosado) == [(-0.25, 1.5), (0.25, 1.5)]
+}
+
+test "the boy goes behind the girl in a half sashay" {
+  expect path_of_boy_a(facing_lines, :half_sashay) == [(0.5, 2.25)]
+}
+
+test "the boy backs up in a courtesy turn, and turns left" {
+  expect path_of_boy_a(facing_lines, :right_and_left_through) == [(-0.25, 1.5), (0.5, 1.25)]
+  call = Call { figure: :right_and_left_through }
+  turning = after_ticks(floor_of(facing_lines), call, 3 * ticks_per_beat / 2)
+  expect turning.pose(:boy_a).facing == :west
+}
