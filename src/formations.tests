@@ -1,4 +1,6 @@
-import ./diagrams { corner_box, facing_lines, floor_of, lines_facing_out, waves }
+import ./diagrams { bodies, corner_box, facing_lines, floor_of, lines_facing_out, waves }
+import ./model { Bodies }
+import ./reachable { reachable_floors }
 
 test "formations have their callers' names" {
   expect name(Floor.home()) == "Home"
@@ -10,4 +12,28 @@ test "formations have their callers' names" {
     == "Double pass through position"
   expect name(floor_of(". . . . / c< D> b< C> / A< d> B< a> / . . . .")) == "Trade by position"
   expect name(floor_of(". . . . / c^ C< b< Dv / B^ d> A> av / . . . .")) == "T-bone"
+}
+
+// A depth says how far ahead of a dancer the middle is.
+fn has_depths(set: Bodies, ends: Int, centers: Int) -> Bool {
+  set.all(body => body.depth() == if body.is_center() { centers } else { ends })
+}
+
+fn name_in_model(set: Bodies) -> Str {
+  if model.is_square(set) {
+    return if set == model.home() { "Home" } else { "Square" }
+  }
+
+  if not set.all(body => body.dx.abs() == set[0].dx.abs()) { return "T-bone" }
+  if has_depths(set, 1, 1) { return "Facing lines" }
+  if has_depths(set, -1, -1) { return "Lines facing out" }
+  if has_depths(set, 3, 1) { return "Double pass through position" }
+  if has_depths(set, 3, -1) { return "Eight chain through position" }
+  if has_depths(set, -3, 1) { return "Trade by position" }
+  if model.is_lines(set) { "Lines" } else { "Columns" }
+}
+
+test "every position has the name that the model gives it" {
+  set_time_limit(120s)
+  for floor, _ in reachable_floors() { expect name(floor) == name_in_model(bodies(floor)) }
 }

@@ -13,6 +13,28 @@ test "callers' own spellings are understood" {
   expect parse("all circle left").words() == "circle left"
 }
 
+test "every other word for the dancers calls the right ones" {
+  (words, who) = each(
+    ("everyone everybody all", Who.everyone),
+    ("head", Who.heads),
+    ("side", Who.sides),
+    ("center centres", Who.centers),
+    ("men gents", Who.boys),
+    ("ladies", Who.girls),
+  )
+
+  for word in words.words() { expect parse("{word} trade") == Call { who, figure: :trade } }
+}
+
+test "every other name for a figure calls the right one" {
+  expect parse("grand right and left").words() == "right and left grand"
+  expect parse("promenade home").words() == "promenade"
+  expect parse(each("do sa do", "do si do", "dosido")).words() == "dosado"
+  expect parse("square through four").words() == "square through"
+  expect parse("girls chain").words() == "ladies chain"
+  expect parse("partner trade").words() == "trade"
+}
+
 test "words can be cut short" {
   expect parse("r&l thru").words() == "right and left through"
   expect parse("sides sq").words() == "sides square through"

@@ -197,6 +197,14 @@ test "saved notes can be read without leaving the round" {
   expect practice.press("trade\r").contains("1. heads dosado  2. trade")
 }
 
+test "notes that can't be read aren't taken for no notes, and aren't saved over" {
+  io.make_folders("notes")
+  var practice = Practice.new()
+  expect practice.press(open).contains("Can't read your notes.")
+  expect practice.press("heads dosado\r{save}").contains("Not saved.")
+  expect io.stat("notes")?.kind == :folder
+}
+
 test "all of the help fits on the screen" {
   var practice = Practice.new()
   screen = practice.press("?")
