@@ -7,17 +7,17 @@
 
 ## Rules that must always hold
 1. No two dancers finish a call on the same spot, and nobody leaves the floor.
-2. If the dancers aren't positioned for my call, it's refused, I'm told why, and nobody moves.
-3. A call that's accepted leaves the dancers where real dancers would be.
-4. Every scramble starts away from home, and comes with a way home that works.
+2. If the dancers aren't positioned for my call, it's refused, I'm told truly why, and nobody moves.
+3. A call that's accepted leaves the dancers where real dancers would be, and the picture comes to rest there.
+4. Every scramble starts away from home, and comes with a way home that works. A way that's shown as the shortest is the shortest.
 5. Whatever I've called, there's still a way home.
-6. Only a sequence that really brings everyone home is saved as a calling note.
+6. Only a sequence that really brings everyone home is saved as a calling note, and the note brings them home when I read it back.
 7. Saving a note never loses the notes that I already have.
 
 ## Other rules
 - Home means that everyone is on their own spot and facing in.
 - A session opens on an easy scramble. The shortest way home is 2 calls on easy, 3 or 4 on medium, and 5 to 7 on hard.
-- Dancers who face across the square step into the middle for a call that needs them face to face. Centers who finish a call with an empty wall before or behind them step out to it, unless the ends stand as in lines.
+- Dancers who face across the square step into the middle for a call that needs them face to face. If only some of those called face in, the refusal names one who doesn't. Centers who finish a call with an empty wall before or behind them step out to it, unless the ends stand as in lines.
 - Square through is always four hands. Right and left through and ladies chain need each girl on a boy's right.
 - Allemande left ends in a square. If the new couples would be between walls, they move on counterclockwise to the next.
 - Digits and ? are commands only while the line is empty. A new round drops an unsaved sequence without asking.
