@@ -29,17 +29,19 @@ pub fn way_home(start: Floor) -> List<Call>? {
   waiting.push_back(Sequence.new(start))
   spec var depths = SpecMap<Floor, Int>().with_entry(start, 0)
   spec var level = 0
-  proof beginning(start, waiting.items())
   while waiting.pop_front() is some(so_far) {
     invariant every floor: Floor { seen.has(floor) == depths.has(floor) }
+
+    // Every floor that has been seen is explored or waiting, and the nearest are first in line.
     invariant is_between_floors(start, depths, level, waiting.items())
 
     proof taking_first(start, depths, level, so_far, waiting.items())
     for at, call in all_calls {
       invariant every floor: Floor { seen.has(floor) == depths.has(floor) }
+
+      // The same is so of all but this floor, which has been explored as far as this call.
       invariant is_trying(depths, so_far, at, waiting.items())
 
-      proof skipping(depths, so_far, at, waiting.items())
       longer = so_far.followed_by(call) else continue
       if longer.floor.is_home() {
         proof nothing_is_shorter(depths, so_far, at, waiting.items())

@@ -75,16 +75,7 @@ spec fn is_trying(
 spec fn index_of(call: Call) -> Int { Int(call.who) * Figure.all.size + Int(call.figure) }
 
 proof fn every_call_is_listed(call: Call) {
-  claim 0 <= index_of(call) < all_calls.size and all_calls[index_of(call)] == call by {
-    cases call.who
-    cases call.figure
-  }
-}
-
-proof fn beginning(start: Floor, queue: [Sequence]) {
-  require start != Floor.home(), queue.size == 1
-  require queue[0].start == start and queue[0].floor == start and queue[0].calls.size == 0
-  claim is_between_floors(start, SpecMap<Floor, Int>().with_entry(start, 0), 0, queue)
+  claim 0 <= index_of(call) < all_calls.size and all_calls[index_of(call)] == call
 }
 
 proof fn taking_first(
@@ -96,31 +87,6 @@ proof fn taking_first(
 ) {
   require is_between_floors(start, depths, level, [first] + rest)
   claim first.start == start and is_trying(depths, first, 0, rest)
-
-  spec queue = [first] + rest
-  prove identical(queue[0], first)
-  prove every i in 0..rest.size { identical(rest[i], queue[i + 1]) }
-  prove is_in_order(start, depths, first.calls.size, rest)
-  prove every floor: Floor {
-    if floor != first.floor and is_waiting(queue, floor) { is_waiting(rest, floor) }
-  }
-}
-
-proof fn skipping(depths: SpecMap<Floor, Int>, so_far: Sequence, at: Int, queue: [Sequence]) {
-  require 0 <= at < all_calls.size, is_trying(depths, so_far, at, queue)
-  claim if dance.after(so_far.floor, all_calls[at]) is none {
-    is_trying(depths, so_far, at + 1, queue)
-  }
-
-  claim if dance.after(so_far.floor, all_calls[at]) is some(next) and depths.has(next) {
-    is_trying(depths, so_far, at + 1, queue)
-  }
-
-  prove every call: Call {
-    if index_of(call) == at { all_calls[at] == call }
-  } by {
-    every_call_is_listed(call)
-  }
 }
 
 proof fn adding(
@@ -166,9 +132,6 @@ proof fn adding(
 proof fn finishing(depths: SpecMap<Floor, Int>, so_far: Sequence, queue: [Sequence]) {
   require is_trying(depths, so_far, all_calls.size, queue)
   claim is_between_floors(so_far.start, depths, so_far.calls.size, queue)
-
-  prove every call: Call { index_of(call) < all_calls.size } by { every_call_is_listed(call) }
-  prove is_explored(depths, so_far.floor)
 }
 
 // If the floors above some level have been explored, no way that's as short leaves the seen floors.
