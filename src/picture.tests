@@ -133,3 +133,23 @@ test "the boy backs up in a courtesy turn, and turns left" {
   turning = after_ticks(floor_of(facing_lines), call, 3 * ticks_per_beat / 2)
   expect turning.pose(:boy_a).facing == :west
 }
+
+fn half_way_through_trade(from: Str, dancer: Dancer) -> Pose {
+  after_ticks(floor_of(from), Call { figure: :trade }, ticks_per_beat / 2).pose(dancer)
+}
+
+test "partners who trade turn toward each other" {
+  expect half_way_through_trade(facing_lines, :boy_a).facing == :east
+  expect half_way_through_trade(facing_lines, :girl_a).facing == :west
+}
+
+test "a dancer who trades by the left hand walks forward, and turns left" {
+  left_hand_waves = ". . . . / dv D^ cv C^ / Av a^ Bv b^ / . . . ."
+  expect half_way_through_trade(left_hand_waves, :girl_a)
+    == Pose { column: 0.5, row: 1.75, facing: :west }
+}
+
+test "a girl turns left in a ladies chain" {
+  half_way = after_ticks(floor_of(facing_lines), Call { figure: :ladies_chain }, ticks_per_beat / 2)
+  expect half_way.pose(:girl_a).facing == :west
+}
