@@ -12,8 +12,8 @@ part figures_for_two, figures_for_couples, figures_for_eight
 // Which way dancers swerve from the straight path, to get round each other.
 pub type Swerve = straight | left | right
 
-// One movement within a call, and where it leaves the dancers.
-pub data Beat { floor: Floor, swerve: Swerve }
+// One movement within a call, and where it leaves the dancers. Each dancer has a swerve.
+pub data Beat { floor: Floor, swerves: [Swerve; 8] }
 
 // A call as far as it has been danced.
 pub type Routine { pub readonly floor: Floor, pub readonly beats: List<Beat> = [] }
@@ -71,7 +71,9 @@ pub fn after(floor: Floor, call: Call) -> Floor? {
   routine.floor
 }
 
-fn Routine.end_beat(edit self, swerve: Swerve) { @beats.push(Beat { floor: @floor, swerve }) }
+fn Routine.end_beat(edit self, swerve: Swerve) {
+  @beats.push(Beat { floor: @floor, swerves: [swerve; 8] })
+}
 
 fn Routine.exchange(edit self, movers: [Pair]) {
   for (one, other) in movers { @floor.exchange(one, other) }

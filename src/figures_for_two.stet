@@ -34,8 +34,23 @@ fn Routine.star_through(edit self, who: Who) {
 }
 
 fn Routine.trade(edit self, who: Who) {
-  @wheel(pairs.in_line(@floor, who))
-  @end_beat(:left)
+  traders = pairs.in_line(@floor, who)
+
+  // Traders pass right shoulders, unless each has the other on their left.
+  var swerves = [Swerve.left; 8]
+  for (one, other) in traders {
+    if is_on_left(@floor, other, one) and is_on_left(@floor, one, other) {
+      swerves[Int(one)] = :right
+      swerves[Int(other)] = :right
+    }
+  }
+
+  @wheel(traders)
+  @beats.push(Beat { floor: @floor, swerves })
+}
+
+fn is_on_left(floor: Floor, other: Dancer, dancer: Dancer) -> Bool {
+  floor.spot(dancer).distance_to(floor.spot(other), floor.facing(dancer).left) > 0
 }
 
 fn Routine.half_sashay(edit self, who: Who) {

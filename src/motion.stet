@@ -47,28 +47,31 @@ pub fn Motion.pose(self, dancer: Dancer) -> Pose {
       and result.facing == @resting_floor().facing(dancer)
   }
 
-  beat = @beats.first() else Beat { floor: @floor, swerve: :straight }
+  beat = @beats.first() else Beat { floor: @floor, swerves: [:straight; 8] }
   (from, to) = (@floor.spot(dancer), beat.floor.spot(dancer))
   (east, south) = (to.column - from.column, to.row - from.row)
   done = F64(@ticks) / F64(ticks_per_beat)
   arc = 4.0 * done * (1.0 - done) * swerve_width
-  leftward = match beat.swerve {
+  swerve = beat.swerves[Int(dancer)]
+  leftward = match swerve {
     :straight => 0.0
     :left => arc
     :right => -arc
   }
 
+  facing = @floor.facing(dancer)
+  turns_left = swerve is :right or from.distance_to(to, facing.left) > 0
   Pose {
     column: F64(from.column) + done * F64(east) + leftward * F64(south.sign()),
     row: F64(from.row) + done * F64(south) - leftward * F64(east.sign()),
-    facing: turning(@floor.facing(dancer), beat.floor.facing(dancer), beat.swerve, done),
+    facing: turning(facing, beat.floor.facing(dancer), turns_left, done),
   }
 }
 
 // Half way through turning around, a dancer faces sideways, along the curve that they're walking.
-fn turning(from: Direction, to: Direction, swerve: dance.Swerve, done: F64) -> Direction {
+fn turning(from: Direction, to: Direction, turns_left: Bool, done: F64) -> Direction {
   if to == from.opposite and 0.25 <= done < 0.75 {
-    return if swerve is :right { from.left } else { from.right }
+    return if turns_left { from.left } else { from.right }
   }
 
   if done < 0.6 { from } else { to }
