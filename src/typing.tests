@@ -52,3 +52,8 @@ test "nothing is guessed" {
 }
 
 test "any line can be read" (line: Text) { expect read(line).figures.size <= Figure.all.size }
+
+test "saying only who is called is no call" {
+  expect parse(each("boys", "girls")) fails :no_figure
+  expect next_in_list("girls", is_forward: true).words() == "girls circle left"
+}
