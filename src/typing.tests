@@ -57,3 +57,27 @@ test "saying only who is called is no call" {
   expect parse(each("boys", "girls")) fails :no_figure
   expect next_in_list("girls", is_forward: true).words() == "girls circle left"
 }
+
+test "a group that the screen names stays the one that's called, whatever follows" {
+  who = each(Who.all)
+  expect parse(who.name) fails :no_figure
+  expect likeliest(who.name) is none
+  expect next_in_list(who.name, is_forward: each(true, false)).who == who
+  for other in Who.all { expect parse("{other.name} {who.name}") fails :unknown }
+}
+
+test "a call that's cut short is never taken for another" {
+  for call in all_calls {
+    title = call.figure.title
+    for size in 0..title.size {
+      typed = title.first_bytes(size)
+
+      // This is the whole name of one figure, as well as the start of "trade by".
+      if typed.trim() == "trade" { continue }
+      line = "{call.who.name} {typed}"
+      expect (line, likeliest(line)?.who else call.who) == (line, call.who)
+      understood = parse(line) catch :ambiguous(_) | :no_figure { continue }
+      expect (line, understood) == (line, call)
+    }
+  }
+}
