@@ -23,7 +23,6 @@ const other_names: List<(Figure, Text)> = [
   (:square_through, "square through 4"),
   (:square_through, "square through four"),
   (:ladies_chain, "four ladies chain"),
-  (:ladies_chain, "girls chain"),
   (:trade, "partner trade"),
   (:turn_back, "u turn back"),
 ]
@@ -45,7 +44,10 @@ fn read(line: Str) -> Reading {
 
 fn plain_words(line: Str) -> List<Text> {
   plain = line.lower_ascii().replace("-", " ").replace("&", " and ").replace("thru", "through")
-  plain.words().map(word => copy word)
+
+  // "girls chain" can't be among the other names, or "girls" alone would be short for it.
+  spaced = plain.words().list().join(" ").replace("girls ch", "ladies ch")
+  spaced.words().map(word => copy word)
 }
 
 fn figures_named(words: [Text]) -> List<Figure> {

@@ -31,7 +31,8 @@ test "every other name for a figure calls the right one" {
   expect parse("promenade home").words() == "promenade"
   expect parse(each("do sa do", "do si do", "dosido")).words() == "dosado"
   expect parse("square through four").words() == "square through"
-  expect parse("girls chain").words() == "ladies chain"
+  expect parse(each("girls chain", "Girls  ch")).words() == "ladies chain"
+  expect parse("side girls chain").words() == "sides ladies chain"
   expect parse("partner trade").words() == "trade"
 }
 
