@@ -41,6 +41,11 @@ test "a sequence that's unfinished or empty isn't saved" {
   expect not io.exists("notes")
 }
 
+test "a device isn't read as notes, since it may never end" {
+  Fs.files["/dev/zero"] = [0]
+  expect read_lines("/dev/zero") fails io.Error { reason: :not_file, .. }
+}
+
 test "whatever the caller wrote in the file is kept, byte for byte" {
   expect with_note([0xe9, 'x'], "note\n") == concat([[0xe9], "x\n\nnote\n"])
 }

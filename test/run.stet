@@ -1,5 +1,6 @@
 // Types into the built program, PROGRAM, on a terminal of its own, and checks what it draws.
 import exec
+import file_details
 import io
 import net
 import settings
@@ -44,6 +45,16 @@ fn main() {
     panic("the note wasn't added")
   }
 
+  // Reading a pipe that nobody writes to would never end.
+  io.remove("calling-notes.txt")
+  file_details.make_pipe("calling-notes.txt", 0o600)
+  terminal.add("\x0f".bytes)  // Ctrl-O
+  wait_for(terminal, edit screen, "Can't read your notes.")
+  terminal.add("\x13".bytes)
+  wait_for(terminal, edit screen, "Not saved.")
+
+  io.remove("calling-notes.txt")
+  io.save("calling-notes.txt", saved)
   terminal.add("\x0f\x1b[F".bytes)  // Ctrl-O, and End
   wait_for(terminal, edit screen, "│   300. promenade")
   terminal.add("\x11".bytes)  // Ctrl-Q
