@@ -1,5 +1,6 @@
 // Calling notes. They're plain text that the program adds to and never parses, so the caller can
 // print the file, or write in it.
+import file_details
 import io
 import ./calls { Call }
 import ./floor { Floor }
@@ -73,7 +74,8 @@ fn with_note(had: [u8], note: [u8]) -> List<u8> {
 pub fn read_lines(path: Path) -> List<Text> {
   claim never uses files except [files.read]
 
-  contents = io.read(path) catch io.Error { reason: :missing, .. } { return [] }
-  text = contents.utf8_lossy()
+  // A pipe or a device might never end, and no key is heard until this returns.
+  file = file_details.open_regular_file(path) catch io.Error { reason: :missing, .. } { return [] }
+  text = file.read_all().utf8_lossy()
   text.lines().map(line => copy line)
 }
