@@ -18,6 +18,9 @@ pub fn save(path: Path, sequence: Sequence) {
   claim if succeeds { io.update returned _ }
   claim never uses files except [io.update]
 
+  // The claim about what's written, below, is about this one update.
+  claim io.update.calls.size <= 1
+
   if not sequence.is_success() { fail NotHome {} }
   io.update(path, wait: 2s, had => {
     // **What's written keeps all that the file held, and has this sequence's note.**
