@@ -4,6 +4,8 @@
 - SPEC.md names only circle left and pass through. The set here is sixteen beginners' calls, with none that is danced from waves. Is that the right set?
 - A real caller says how far to circle. Here a circle always stops at the next wall.
 - Some callers use "heads" for whoever stands at the head walls. Here it means couples A and C, and in a square, boys A and C with whoever shares their walls.
+- A digit on an empty line begins a new round, so a caller who starts to type "2 ladies chain" loses an unsaved sequence, and can't undo that. Should it ask first?
+- A figure's other names are only names. So "four ladies chain" chains two ladies at a time from lines, or if the heads are called, and "partner trade" is accepted from waves. Should those be refused?
 
 ## Rules that must always hold
 1. No two dancers finish a call on the same spot, and nobody leaves the floor.
@@ -21,6 +23,9 @@
 - Square through is always four hands. Right and left through and ladies chain need each girl on a boy's right.
 - Allemande left ends in a square. If the new couples would be between walls, they move on counterclockwise to the next.
 - Digits and ? are commands only while the line is empty. A new round drops an unsaved sequence without asking.
+- "all" and "ladies" on their own are short for allemande left and ladies chain, which they begin. Any other word for the dancers needs a call after it.
+- In the picture, the boys stand still during a ladies chain.
 - A call takes effect at once. One that's entered while the dancers are still moving cuts that animation short.
 - Calling can go on after the dancers are home, and the sequence can be saved whenever they're home again. Hints don't stop it from being saved.
 - A note that the file already holds isn't added again.
+- Notes are kept only in a regular file. A folder, a pipe or a device is neither read nor saved over.

@@ -46,6 +46,12 @@ test "a device isn't read as notes, since it may never end" {
   expect read_lines("/dev/zero") fails io.Error { reason: :not_file, .. }
 }
 
+test "a device isn't saved over" {
+  Fs.files["/dev/zero"] = [0]
+  sequence = called(Floor.home(), ["heads dosado"])
+  expect save("/dev/zero", sequence) fails io.Error { reason: :invalid, .. }
+}
+
 test "whatever the caller wrote in the file is kept, byte for byte" {
   expect with_note([0xe9, 'x'], "note\n") == concat([[0xe9], "x\n\nnote\n"])
 }

@@ -67,6 +67,14 @@ test "a group that the screen names stays the one that's called, whatever follow
   for other in Who.all { expect parse("{other.name} {who.name}") fails :unknown }
 }
 
+test "the other words for the dancers are no call either, unless they begin one in the list" {
+  for word in "everybody head side center centres men gents".words() {
+    expect parse(word) fails :no_figure
+  }
+
+  expect parse("ladies").words() == "ladies chain"
+}
+
 test "a call that's cut short is never taken for another" {
   for call in all_calls {
     title = call.figure.title
