@@ -14,6 +14,7 @@ const up = "\x1b[A"
 const down = "\x1b[B"
 const save = "\x13"
 const open = "\x0f"
+const backspace = "\x7f"
 const escape = "\x1b"
 const hint = "\x14"
 const undo = "\x1a"
@@ -23,7 +24,7 @@ type Practice { app: App, session: ui.Session }
 // Begins on the open floor.
 fn Practice.new() -> Practice {
   var practice = Practice { app: App.new(1), session: ui.Session.new((80, 24)) }
-  _ = practice.press("0")
+  _ = practice.press("0\r")
   practice
 }
 
@@ -119,7 +120,7 @@ fn between(screen: Str, opening: Str, closing: Str) -> Text {
 
 test "following the hints brings any scramble home by the shortest way" {
   var practice = Practice.new()
-  (key, level) = each(("1", "easy"), ("2", "medium"), ("3", "hard"))
+  (key, level) = each(("1\r", "easy"), ("2\r", "medium"), ("3\r", "hard"))
   best =
     between(practice.press(key), "{level} scramble, ", " calls").to_int() else panic("no number")
   for _ in 0..best {
@@ -133,7 +134,7 @@ test "following the hints brings any scramble home by the shortest way" {
 test "a second hint shows the whole way, from wherever the caller has strayed" {
   var practice = Practice.new()
   way = between(
-    practice.press("3boys turn back\rturn back\rturn back\r{hint}{hint}"),
+    practice.press("3\rboys turn back\rturn back\rturn back\r{hint}{hint}"),
     "The way home: ",
     ".",
   )
@@ -143,7 +144,7 @@ test "a second hint shows the whole way, from wherever the caller has strayed" {
 
 test "the shorter way that's shown after a detour brings the same scramble home" {
   var practice = Practice.new()
-  (key, level) = each(("1", "easy"), ("2", "medium"), ("3", "hard"))
+  (key, level) = each(("1\r", "easy"), ("2\r", "medium"), ("3\r", "hard"))
   best = between(practice.press(key), "{level} scramble, ", " calls")
   hinted = between(practice.press("turn back\rturn back\r{hint}{hint}"), "The way home: ", ".")
   welcome = practice.press(hinted.replace(", ", "\r") + "\r")
@@ -169,7 +170,7 @@ test "a first hint gives away only one call, at each new position and in each ne
   expect practice.press("heads square thru\r{hint}")
     .contains("Home is 2 calls away. Try allemande left,")
   expect practice.press(hint).contains("The way home: allemande left, promenade.")
-  expect practice.press("0heads square thru\r{hint}").contains("Try allemande left,")
+  expect practice.press("0\rheads square thru\r{hint}").contains("Try allemande left,")
   expect practice.press("allemande left\r{hint}").contains("Home is 1 call away. Try promenade,")
 }
 
@@ -177,6 +178,50 @@ test "a digit inside a call doesn't begin a new round" {
   var practice = Practice.new()
   expect practice.press("trade\rsquare thru 3\r").contains("The dancers don't know that one.")
   expect practice.app.sequence.calls.size == 1
+}
+
+test "typing a round's number keeps the round, until Enter begins the next" {
+  var practice = Practice.new()
+  screen = practice.press("heads square through\rallemande left\rpromenade\r2")
+  expect screen.contains("1. heads square through  2. allemande left  3. promenade")
+  expect screen.contains("Enter begins a medium round")
+  expect not practice.press(escape).contains("Enter begins")
+  expect practice.press(save).contains("Saved in notes.")
+  expect notes.read_lines("notes")[1..]
+    == ["  1. heads square through", "  2. allemande left", "  3. promenade"]
+
+  expect practice.press("2\r").contains("medium scramble")
+  expect practice.app.typed == "" and practice.app.sequence.calls.is_empty()
+}
+
+test "the screen says what Enter will do with a round's number, and hides no message" {
+  (line, promise, begun) = each(
+    ("0", "Enter begins on the open floor", "open floor"),
+    (" 1", "Enter begins an easy round", "easy scramble"),
+    ("2 ", "Enter begins a medium round", "medium scramble"),
+    ("  3  ", "Enter begins a hard round", "hard scramble"),
+  )
+
+  var practice = Practice.new()
+  screen = practice.press("trade\r{line}{save}")
+  expect screen.contains(promise) and screen.contains("Not saved.")
+  expect not practice.press("x").contains("Enter begins")
+  expect practice.press("{backspace}\r").lines()[0].contains(begun)
+  expect practice.app.typed == "" and practice.app.sequence.calls.is_empty()
+}
+
+test "any other number on its own isn't understood" {
+  var practice = Practice.new()
+  line = each("4", " 4 ", "9", "00", "02", "12", "1 2", "+1", "-2", "2.")
+  screen = practice.press("heads dosado\r{line}")
+  expect not screen.contains("Enter begins") and not screen.contains("Ready")
+  expect practice.press("\r").contains("The dancers don't know that one.")
+  expect practice.app.typed == line and practice.app.sequence.calls.size == 1
+}
+
+test "? opens the help only from an empty line" {
+  var practice = Practice.new()
+  expect practice.press("2?").contains("Call: 2?") and practice.app.page is none
 }
 
 test "a save that fails says so, and can be tried again" {
@@ -192,7 +237,7 @@ test "a save that fails says so, and can be tried again" {
 test "saved notes can be read without leaving the round" {
   var practice = Practice.new()
   expect practice.press(open).contains("You have no notes yet.")
-  expect practice.press("heads dosado\r{save}{open}1").contains("From home, in 1 call:")
+  expect practice.press("heads dosado\r{save}{open}1\r").contains("From home, in 1 call:")
   expect not practice.press(escape).contains("From home")
   expect practice.press("trade\r").contains("1. heads dosado  2. trade")
 }
@@ -220,7 +265,9 @@ test "no keys, on a screen of any size, put two dancers on one spot" (
   rows: u8,
 ) {
   keys = calls.all_calls.map(call => "{call.words()}\r")
-    + ["0", "1", "?", "é", "\t", up, down, save, open, escape, hint, undo].map(key => copy key)
+    + ["0", "1", "\r", "0\r", "1\r", "?", "é", "\t", up, down, save, open, escape, hint, undo].map(
+      key => copy key
+    )
   var practice = Practice.new()
   practice.session.resize((Int(columns), Int(rows)))
   for choice in choices {
@@ -289,11 +336,11 @@ fn Practice.take_step(edit self, edit round: Round, step: Step) {
       expect round.is_won() or notes.read_lines("notes") == had
     }
     :open_floor => {
-      _ = @press("0")
+      _ = @press("0\r")
       round = Round { past: [model.home()] }
     }
     :new_round => {
-      _ = @press("1")
+      _ = @press("1\r")
       round = Round.of(self)
       expect round.now() != model.home()
     }

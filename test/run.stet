@@ -32,7 +32,7 @@ fn main() {
   terminal = Exec.stream(child, :input) else panic("it has no terminal")
   var screen = tui.Pane.new(80, 24, 0)
   wait_for(terminal, edit screen, "[A]")
-  terminal.add("0".bytes)
+  terminal.add("0\r".bytes)
   for round in 1..=100 {
     terminal.add("heads square through\rallemande left\rpromenade\r".bytes)
     wait_for(terminal, edit screen, "Everyone's home, in {3 * round} calls!")
