@@ -401,3 +401,58 @@ test "the list says truly who is ready for each call, wherever the dancers have 
     expect listed.style.bold == not ready.is_empty() and listed.style.dim == ready.is_empty()
   }
 }
+
+// Types one key, and checks that the round is dropped only if the caller asked for another.
+fn Practice.press_and_check_round(edit self, key: Str) {
+  (scramble, before) = (@app.scramble, @app.sequence)
+  is_asked =
+    key == "\r" and @app.page is none and @app.typed.replace(" ", "") is "0" | "1" | "2" | "3"
+  _ = @press(key)
+  after = @app.sequence
+  if is_asked {
+    expect after.calls.is_empty() and @app.typed == ""
+    return
+  }
+
+  kept = before.calls.first_items(before.calls.size - if key == undo { 1 } else { 0 })
+  expect (key, after.calls.starts_with(kept)) == (key, true)
+  expect @app.scramble == scramble and after.start == before.start
+}
+
+// All the keys of ASCII, and some that aren't, but for Ctrl-C and Ctrl-Q, which quit.
+fn every_key() -> List<Text> {
+  var keys: List<Text> = ["é", up, down, "\x1b[C", "\x1b[D", "\x1b[H", "\x1b[F", "\x1b[3~"]
+  for code in u8(0)..128 {
+    if code is not 0x03 | 0x11 { keys.push("{Char(code)}") }
+  }
+
+  keys
+}
+
+test "no key drops the round, whatever the line holds, but Enter on a round's number" {
+  set_time_limit(120s)
+  line = each("", " ", "0", " 1 ", "2 l", "4", "heads ", "?")
+  var begun = Practice.new()
+  _ = begun.press("1\rturn back\rturn back\r{line}")
+  for key in every_key() {
+    var practice = Practice { app: begun.app, session: ui.Session.new((80, 24)) }
+    _ = practice.press("")
+    practice.press_and_check_round(key)
+  }
+}
+
+test "no run of keys drops the round, unless it asks for another" (choices: Choices) {
+  set_time_limit(120s)
+  keys = ["0", "1", "4", " ", "l", "?", "\r", "\t", backspace, escape, up, save, open, undo]
+  var practice = Practice.new()
+  for choice in choices {
+    // There's always a call to lose.
+    if practice.app.sequence.calls.is_empty() {
+      _ = practice.press(escape)
+      _ = practice.press(escape)
+      _ = practice.press("turn back\r")
+    }
+
+    practice.press_and_check_round(keys[choice % keys.size])
+  }
+}
