@@ -4,7 +4,6 @@
 - SPEC.md names only circle left and pass through. The set here is sixteen beginners' calls, with none that is danced from waves. Is that the right set?
 - A real caller says how far to circle. Here a circle always stops at the next wall.
 - Some callers use "heads" for whoever stands at the head walls. Here it means couples A and C, and in a square, boys A and C with whoever shares their walls.
-- A digit on an empty line begins a new round, so a caller who starts to type "2 ladies chain" loses an unsaved sequence, and can't undo that. Should it ask first?
 - A figure's other names are only names. So "four ladies chain" chains two ladies at a time from lines, or if the heads are called, and "partner trade" is accepted from waves. Should those be refused?
 
 ## Rules that must always hold
@@ -15,6 +14,7 @@
 5. Whatever I've called, there's still a way home.
 6. Only a sequence that really brings everyone home is saved as a calling note, and the note brings them home when I read it back.
 7. Saving a note never loses the notes that I already have.
+8. No key drops my round until I press Enter on a round's number, or quit.
 
 ## Other rules
 - Home means that everyone is on their own spot and facing in.
@@ -22,7 +22,8 @@
 - Dancers who face across the square step into the middle for a call that needs them face to face. If only some of those called face in, the refusal names one who doesn't. Centers who finish a call with an empty wall before or behind them step out to it, unless the ends stand as in lines.
 - Square through is always four hands. Right and left through and ladies chain need each girl on a boy's right.
 - Allemande left ends in a square. If the new couples would be between walls, they move on counterclockwise to the next.
-- Digits and ? are commands only while the line is empty. A new round drops an unsaved sequence without asking.
+- A digit is typed like any other character. Enter on a line that holds only 0, 1, 2 or 3, spaces aside, begins that round and clears the line, and drops an unsaved sequence without asking. Until then, the line says what Enter will do. Any other number on its own isn't understood.
+- ? opens the help only while the line is empty.
 - "all" and "ladies" on their own are short for allemande left and ladies chain, which they begin. Any other word for the dancers needs a call after it.
 - In the picture, the boys stand still during a ladies chain.
 - A call takes effect at once. One that's entered while the dancers are still moving cuts that animation short.

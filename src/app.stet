@@ -16,6 +16,17 @@ pub data Message { tone: Tone = :plain, text: Text }
 // Text that's shown over the floor.
 pub data Page { title: Text, lines: Frozen<List<Text>> }
 
+// The ways that a round can begin.
+pub type Opening = open_floor | scrambled(Level)
+
+table opening_numbered(number: Str) -> Opening? {
+  "0"  => :open_floor
+  "1"  => :scrambled(:easy)
+  "2"  => :scrambled(:medium)
+  "3"  => :scrambled(:hard)
+  else => none
+}
+
 pub type App {
   rng: Rng,
   // This is none on the open floor, where the dancers begin at home.
@@ -45,13 +56,25 @@ pub fn App.new(seed: Int) -> App {
   app
 }
 
-pub fn App.begin_round(edit self, level: Level) {
+// The round that Enter would begin, if the line holds only its number.
+pub fn App.typed_opening(self) -> Opening? { opening_numbered(@typed.trim()) }
+
+pub fn App.enter(edit self) {
+  opening = @typed_opening() else return @call_typed()
+  @typed.clear()
+  match opening {
+    :open_floor => @open_floor()
+    :scrambled(level) => @begin_round(level)
+  }
+}
+
+fn App.begin_round(edit self, level: Level) {
   scramble = Scramble.new(level, edit @rng)
   @begin(scramble)
   @say(:plain, "Scrambled! Call each dancer back to their letter on the wall, facing in.")
 }
 
-pub fn App.open_floor(edit self) {
+fn App.open_floor(edit self) {
   @begin(none)
   @say(:plain, "Take the dancers wherever you like, and then bring them home.")
 }
@@ -65,7 +88,7 @@ fn App.begin(edit self, take scramble: Scramble?) {
 }
 
 // Calls what has been typed. A line that isn't understood stays, so that it can be corrected.
-pub fn App.call_typed(edit self) {
+fn App.call_typed(edit self) {
   // The call that was typed is the one that's danced, or else nobody moves and the caller is told.
   claim if not (old @typed).is_blank()
       and typing.parse(old @typed) returns call

@@ -8,11 +8,11 @@ A call is for everyone, unless you begin it by saying who:
   centers, ends   the four in the middle of the floor, or the others
   boys, girls
 
-Tab     finish the call          1 2 3   easy, medium or hard scramble
-↑ ↓     browse the calls         0       open floor, starting at home
-Esc     clear the line           Ctrl-S  save a sequence that got home
-Ctrl-Z  take back a call         Ctrl-O  read your calling notes
-Ctrl-T  hint (twice: whole way)  Ctrl-Q  quit
+Tab     finish the call          1-3 Enter  easy, medium or hard round
+↑ ↓     browse the calls         0 Enter    open floor, starting at home
+Esc     clear the line           Ctrl-S     save a sequence that got home
+Ctrl-Z  take back a call         Ctrl-O     read your calling notes
+Ctrl-T  hint (twice: whole way)  Ctrl-Q     quit
 
-For a first dance, close this, press 0, and call one at a time:
+For a first dance, close this, press 0 and Enter, and call one at a time:
   heads square through, allemande left, promenade

@@ -16,8 +16,8 @@ test "two callers who save at once both keep their notes" with scenarios {
     first = start_command("", has_terminal: true)
     second = start_command("", has_terminal: true)
     set_disk_fault(:slow(100ms))
-    first.type_text("0heads dosado\r\x13")
-    second.type_text("0sides dosado\r\x13")
+    first.type_text("0\rheads dosado\r\x13")
+    second.type_text("0\rsides dosado\r\x13")
     expect becomes_true(10s, () => shows(first, "Saved in") and shows(second, "Saved in"))
 
     saved = read_file("calling-notes.txt") else ""
@@ -32,7 +32,7 @@ test "whatever fails, the old notes are kept, and so is one that was said to be 
     var was_told = false
     simulate(() => {
       process = start_command("club.txt", has_terminal: true)
-      process.type_text("0heads dosado\r\x13")
+      process.type_text("0\rheads dosado\r\x13")
       was_told = becomes_true(3s, () => shows(process, "Saved in"))
     })
 

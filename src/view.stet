@@ -2,7 +2,7 @@
 import io
 import extra/term_ui as ui
 import extra/tui { Style }
-import ./app { App, Tone }
+import ./app { App, Opening, Tone }
 import ./call_list
 import ./calls { Call }
 import ./formations
@@ -13,12 +13,19 @@ import ./typing
 const tick = 50ms
 
 const help: Str = embed "help.txt"
-const key_help = "? help  1-3 round  0 open floor  ^T hint  ^Z undo  ^S save  ^O notes  ^Q quit"
+const key_help = "? help  0-3 Enter: new round  ^T hint  ^Z undo  ^S save  ^O notes  ^Q quit"
 
 table style_of(tone: Tone) -> Style {
   :plain => Style {}
   :good  => Style { color: :green, bold: true }
   :bad   => Style { color: :red, bold: true }
+}
+
+table what_enter_does(opening: Opening) -> Str {
+  :open_floor         => "Enter begins on the open floor."
+  :scrambled(:easy)   => "Enter begins an easy round."
+  :scrambled(:medium) => "Enter begins a medium round."
+  :scrambled(:hard)   => "Enter begins a hard round."
 }
 
 pub fn show(edit app: App, notes_path: Path) {
@@ -39,8 +46,12 @@ pub fn show(edit app: App, notes_path: Path) {
   })
 
   ui.intercept_keys(event => {
-    :key(:char(key), :plain) = event else return false
-    app.page is none and app.typed.is_empty() and single_key(edit app, key)
+    asks_for_help = event is :key(:char('?'), :plain) and app.page is none and app.typed.is_empty()
+    if asks_for_help {
+      app.open_page("How to call", help.lines().map(line => copy line))
+    }
+
+    asks_for_help
   })
 
   if ui.is_pressed(:char('t'), mods: :ctrl) { app.hint() }
@@ -50,21 +61,6 @@ pub fn show(edit app: App, notes_path: Path) {
   if ui.is_pressed(:char('q'), mods: :ctrl) { ui.quit() }
   if not app.motion.is_still() and ui.every("motion", tick) { app.tick() }
   page_dialog(edit app)
-}
-
-// No call begins with one of these keys, so on an empty line they're commands. Returns whether the
-// key was one.
-fn single_key(edit app: App, key: Char) -> Bool {
-  match key {
-    '0' => app.open_floor()
-    '1' => app.begin_round(:easy)
-    '2' => app.begin_round(:medium)
-    '3' => app.begin_round(:hard)
-    '?' => app.open_page("How to call", help.lines().map(line => copy line))
-    else => return false
-  }
-
-  true
 }
 
 fn save_note(edit app: App, path: Path) {
@@ -132,7 +128,11 @@ fn call_line(edit app: App) {
   ui.row(gap: 1, () => {
     ui.label("Call:", style: Style { bold: true })
     if ui.text_input("call", edit app.typed, placeholder: "type a call, then press Enter") {
-      app.call_typed()
+      app.enter()
+    }
+
+    if app.typed_opening() is some(opening) {
+      ui.label(what_enter_does(opening), style: Style { color: :yellow, bold: true })
     }
   })
 
