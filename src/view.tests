@@ -456,3 +456,60 @@ test "no run of keys drops the round, unless it asks for another" (choices: Choi
     practice.press_and_check_round(keys[choice % keys.size])
   }
 }
+
+const to_facing_lines = "heads square through\rstar through\r"
+
+// Where the picture shows the dancers, once they've stopped.
+fn Practice.picture(edit self) -> Text { sketch_of_picture(@watch(), 5, 4) }
+
+// Checks that the line is refused under that name and moves nobody, and returns the screen's words.
+fn Practice.refuse(edit self, line: Str, name: Str) -> Text {
+  (before, listed) = (@picture(), @app.sequence.calls.size)
+  said = @press("{line}\r").words().list().join(" ")
+  expect said.contains("Refused: {name}. ")
+  expect @picture() == before and @app.sequence.calls.size == listed
+  said
+}
+
+test "from facing lines two ladies can chain, but not four" {
+  var practice = Practice.new()
+  _ = practice.press(to_facing_lines)
+  expect practice.picture() == ". . . . / cv Dv bv Cv / A^ d^ B^ a^ / . . . ."
+  for name in ["four ladies chain", "4 ladies chain"] {
+    expect practice.refuse(name, name).contains("The dancers aren't in a square.")
+  }
+
+  screen = practice.press("2 ladies chain\r")
+  expect screen.contains("open floor") and screen.contains("3. ladies chain")
+  expect practice.picture() == ". . . . / dv Dv av Cv / A^ c^ B^ b^ / . . . ."
+}
+
+test "in a square two ladies chain is for the heads or the sides, and four isn't" {
+  var practice = Practice.new()
+  expect practice.refuse("heads four ladies chain", "heads four ladies chain")
+    .contains("takes all eight dancers")
+  expect practice.refuse("two ladies chain", "two ladies chain")
+    .contains("call the heads or the sides")
+  expect practice.press("heads 2 girls chain\r").contains("1. heads ladies chain")
+  expect practice.picture() == ". av Cv . / D> . . b< / d> . . B< / . A^ c^ ."
+}
+
+test "four ladies chain across the square and back, and are saved under the plain name" {
+  var practice = Practice.new()
+  expect practice.press("4\r").contains("The dancers don't know that one.")
+  expect practice.picture() == diagrams.home
+  _ = practice.press(escape)
+  _ = practice.press("4 ladies chain\r")
+  expect practice.picture() == ". av Cv . / D> . . d< / b> . . B< / . A^ c^ ."
+  expect practice.press("all four ladies chain\r").contains("Everyone's home, in 2 calls!")
+  expect practice.press(save).contains("1. ladies chain  2. ladies chain")
+  expect notes.read_lines("notes")
+    == ["From home, in 2 calls:", "  1. ladies chain", "  2. ladies chain"]
+}
+
+test "Tab finishes four ladies chain as itself, and nobody in lines is ready for it" {
+  var practice = Practice.new()
+  screen = practice.press("{to_facing_lines}four\t")
+  expect practice.app.typed == "four ladies chain"
+  expect not screen.contains("Ready") and screen.contains("Nobody is positioned for it.")
+}
