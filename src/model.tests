@@ -222,3 +222,16 @@ pub fn after(before: Bodies, call: Call) -> Bodies? {
     squared.all(one => one.depth().abs() == 3 and squared.count(other => other.is_at(one)) == 1)
   if is_clear { squared } else { ended }
 }
+
+// The same, for a call as the caller named it.
+pub fn after_name(before: Bodies, who: Who, name: Str) -> Bodies? {
+  is_whole_square = is_square(before) and who is :everyone
+  (plain_name, is_allowed) = match name {
+    "four ladies chain" | "4 ladies chain" => ("ladies chain", is_whole_square)
+    "two ladies chain" | "2 ladies chain" => ("ladies chain", not is_whole_square)
+    else => (name, true)
+  }
+
+  figure = Figure.all.first_where(one => one.title == plain_name) else panic("what is {name}?")
+  if is_allowed { after(before, Call { who, figure }) } else { none }
+}
