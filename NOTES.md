@@ -4,11 +4,11 @@
 - SPEC.md names only circle left and pass through. The set here is sixteen beginners' calls, with none that is danced from waves. Is that the right set?
 - A real caller says how far to circle. Here a circle always stops at the next wall.
 - Some callers use "heads" for whoever stands at the head walls. Here it means couples A and C, and in a square, boys A and C with whoever shares their walls.
-- A figure's other names are only names. So "four ladies chain" chains two ladies at a time from lines, or if the heads are called, and "partner trade" is accepted from waves. Should those be refused?
+- A figure's other names are only names. So "partner trade" is accepted from waves. Should it be refused?
 
 ## Rules that must always hold
 1. No two dancers finish a call on the same spot, and nobody leaves the floor.
-2. If the dancers aren't positioned for my call, it's refused, I'm told truly why, and nobody moves.
+2. A call is danced only if it's possible under the name that I gave it. Otherwise it's refused, I'm told truly why, and nobody moves.
 3. A call that's accepted leaves the dancers where real dancers would be, and the picture comes to rest there.
 4. Every scramble starts away from home, and comes with a way home that works. A way that's shown as the shortest is the shortest.
 5. Whatever I've called, there's still a way home.
@@ -21,6 +21,8 @@
 - A session opens on an easy scramble. The shortest way home is 2 calls on easy, 3 or 4 on medium, and 5 to 7 on hard.
 - Dancers who face across the square step into the middle for a call that needs them face to face. If only some of those called face in, the refusal names one who doesn't. Centers who finish a call with an empty wall before or behind them step out to it, unless the ends stand as in lines.
 - Square through is always four hands. Right and left through and ladies chain need each girl on a boy's right.
+- "four ladies chain" and "4 ladies chain" are accepted only for everyone in a square, where "ladies chain" is. "two ladies chain" and "2 ladies chain" are accepted wherever "ladies chain" is, except for everyone in a square, who are told to call heads or sides. "girls" may stand for "ladies" in each.
+- Those names are strict. A refusal uses the name that was given, with "ladies" for "girls", but a call that's accepted is listed and saved under its plain name. A short form that fits only one strict name follows its rule, and Tab finishes it as that name. The screen explains that name, says who is ready for it, and says if those who were called aren't.
 - Allemande left ends in a square. If the new couples would be between walls, they move on counterclockwise to the next.
 - A digit is typed like any other character. Enter on a line that holds only 0, 1, 2 or 3, spaces aside, begins that round and clears the line, and drops an unsaved sequence without asking. Until then, the line says what Enter will do. Any other number on its own isn't understood.
 - ? opens the help only while the line is empty.

@@ -1,7 +1,6 @@
 // The state of a practice session, and what the caller can do to it. There are no ports here.
 import random { Rng }
 import ./calls { Call }
-import ./dance
 import ./floor { Floor }
 import ./motion { Motion }
 import ./scramble { Level, Scramble }
@@ -91,9 +90,11 @@ fn App.begin(edit self, take scramble: Scramble?) {
 fn App.call_typed(edit self) {
   // The call that was typed is the one that's danced, or else nobody moves and the caller is told.
   claim if not (old @typed).is_blank()
-      and typing.parse(old @typed) returns call
-      and dance.after(old @sequence.floor, call) is some(ended) {
-    @sequence.floor == ended and @sequence.calls == old @sequence.calls + [call]
+      and typing.parse(old @typed) returns named
+      and named.after(old @sequence.floor) is some(ended) {
+    @sequence.floor == ended
+      and @sequence.calls
+        == old @sequence.calls + [Call { who: named.who, figure: named.name.figure() }]
   } else {
     identical(@sequence, old @sequence)
       and identical(@motion, old @motion)
@@ -101,12 +102,12 @@ fn App.call_typed(edit self) {
   }
 
   if @typed.is_blank() { return }
-  call = typing.parse(@typed) catch unclear { return @say(:bad, unclear.reason()) }
+  named = typing.parse(@typed) catch unclear { return @say(:bad, unclear.reason()) }
   @typed.clear()
 
   before = @sequence.floor
-  beats = @sequence.add(call) catch refusal {
-    return @say(:bad, "Refused: {call.words()}. {refusal.reason()}")
+  beats = @sequence.add(named.plain_call(before)) catch refusal {
+    return @say(:bad, "Refused: {named.words()}. {refusal.reason()}")
   }
 
   @motion = Motion.new(before, beats)

@@ -1,9 +1,9 @@
 // The panel that lists the calls, and explains the one that's being typed.
 import extra/term_ui as ui
 import extra/tui { Style }
-import ./calls { Call, Figure }
-import ./dance
+import ./calls { Figure }
 import ./floor { Floor }
+import ./names { Name, NamedCall }
 import ./pairs { Who }
 import ./typing
 
@@ -12,17 +12,17 @@ const rows = 8
 const introduction = "Bright calls can be danced from here. To call four dancers, begin with heads, sides, centers, ends, boys or girls. Press ↓ to read about each call."
 
 pub fn show(floor: Floor, typed: Str) {
-  chosen = typing.likeliest(typed)?.figure
+  chosen = typing.likeliest(typed)
   ui.panel("Calls", width: :fixed(44), padding: (1, 0), () => {
     ui.row(height: :fixed(rows), gap: 2, () => {
       for figures in Figure.all.chunks(rows) {
         ui.column(() => {
           for figure in figures {
-            is_possible = not who_can_dance(floor, figure).is_empty()
+            is_possible = not who_can_dance(floor, :plain(figure)).is_empty()
             ui.label(figure.title, style: Style {
               bold: is_possible,
               dim: not is_possible,
-              reverse: chosen == figure,
+              reverse: chosen?.name.figure() == figure,
             })
           }
         })
@@ -30,22 +30,27 @@ pub fn show(floor: Floor, typed: Str) {
     })
 
     ui.separator()
-    if chosen is some(figure) { explain(floor, figure) } else { ui.text(introduction) }
+    if chosen is some(call) { explain(floor, call) } else { ui.text(introduction) }
   })
 }
 
-fn explain(floor: Floor, figure: Figure) {
-  ui.text(calls.explanation(figure))
+fn explain(floor: Floor, call: NamedCall) {
+  ui.text(call.name.explanation())
   ui.spacer()
-  ready = who_can_dance(floor, figure)
+  ready = who_can_dance(floor, call.name)
   if ready.is_empty() {
     return ui.label("Nobody is positioned for it.", style: Style { color: :red })
   }
 
-  names = if ready.has(:everyone) { "everyone" } else { ready.map(who => who.name).join(", ") }
-  ui.label("Ready: {names}", style: Style { color: :green })
+  // Under such a name, that everyone is ready says little of the four who were called.
+  if call.name is :strict(_) and not ready.has(call.who) {
+    ui.label("Not for {call.who.name}.", style: Style { color: :red })
+  }
+
+  groups = if ready.has(:everyone) { "everyone" } else { ready.map(who => who.name).join(", ") }
+  ui.label("Ready: {groups}", style: Style { color: :green })
 }
 
-fn who_can_dance(floor: Floor, figure: Figure) -> List<Who> {
-  Who.all.filter(who => dance.after(floor, Call { who, figure }) is not none)
+fn who_can_dance(floor: Floor, name: Name) -> List<Who> {
+  Who.all.filter(who => NamedCall { who, name }.after(floor) is not none)
 }

@@ -8,9 +8,15 @@ import ./typing
 
 with Fs, Disk, FileInfo, FileControl = FakeDisk.new()
 
+fn plainly_named(line: Str) -> Call {
+  named = typing.parse(line)
+  :plain(figure) = named.name else panic("a note has only plain names")
+  Call { who: named.who, figure }
+}
+
 fn called(start: Floor, lines: [Str]) -> Sequence {
   var sequence = Sequence.new(start)
-  for line in lines { _ = sequence.add(typing.parse(line)) }
+  for line in lines { _ = sequence.add(plainly_named(line)) }
   sequence
 }
 
@@ -83,7 +89,7 @@ fn read_back(note: Str) -> Reading {
   var typed = List<Call>()
   for at, line in numbered {
     typed.push(
-      typing.parse(line.trim().strip_prefix("{at + 1}. ") else panic("misnumbered: {line}"))
+      plainly_named(line.trim().strip_prefix("{at + 1}. ") else panic("misnumbered: {line}"))
     )
   }
 
@@ -123,7 +129,7 @@ test "long notes that begin alike are all saved, and each reads back from the fi
   for rounds in [40, 4, 1] {
     var sequence = Sequence.new(floor_of(corner_box))
     for at in 0..3 * rounds - 1 {
-      _ = sequence.add(typing.parse(["allemande left", "promenade", "heads sq"][at % 3]))
+      _ = sequence.add(plainly_named(["allemande left", "promenade", "heads sq"][at % 3]))
     }
 
     save("notes", sequence)

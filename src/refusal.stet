@@ -5,6 +5,7 @@ pub type Refusal =
   | takes_all_eight
   | no_centers
   | would_collide
+  | which_two_ladies
   | facing_nobody(Dancer)
   | nobody_beside(Dancer)
   | not_a_couple(Dancer, Dancer)
@@ -29,6 +30,8 @@ pub fn Refusal.reason(self) -> Text {
     :takes_all_eight => "That call takes all eight dancers, so don't say who."
     :no_centers => "A square has no centers or ends. Call the heads or the sides."
     :would_collide => "All four walls would collide in the middle. Call just two that face each other, such as the heads."
+    :which_two_ladies =>
+      "Everyone in a square makes four ladies. For two, call the heads or the sides."
     :facing_nobody(dancer) => "{dancer.badge()} isn't face to face with anyone who was called."
     :nobody_beside(dancer) => "{dancer.badge()} isn't in line with anyone who was called."
     :not_a_couple(one, other) =>

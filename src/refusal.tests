@@ -1,8 +1,9 @@
 // Reads each refusal as the caller does, from its words alone, and asks the model whether it's so.
-import ./calls { Call, all_calls }
 import ./dance
 import ./diagrams { bodies, sketch }
 import ./model { Bodies, at_wall, eighth, everyone, is_boy, is_called, is_lines, is_square }
+import ./names { NamedCall, all_names }
+import ./pairs { Who }
 import ./reachable { reachable_floors }
 
 // The sentences that a refusal can have, with a star for each dancer who is named.
@@ -10,6 +11,7 @@ table Sentence    | words: Str {
   takes_eight     | "That call takes all eight dancers, so don't say who."
   no_centers      | "A square has no centers or ends. Call the heads or the sides."
   collide         | "All four walls would collide in the middle. Call just two that face each other, such as the heads."
+  which_two       | "Everyone in a square makes four ladies. For two, call the heads or the sides."
   facing_nobody   | "* isn't face to face with anyone who was called."
   alone_in_line   | "* isn't in line with anyone who was called."
   no_couple       | "* and * aren't side by side, facing the same way."
@@ -65,20 +67,24 @@ fn line_of(set: Bodies, me: Int) -> List<Int> {
 }
 
 // Whether the complaint is true, is about dancers who were called, and has a bearing on the call.
-fn Complaint.is_fair(self, set: Bodies, call: Call) -> Bool {
+fn Complaint.is_fair(self, set: Bodies, call: NamedCall) -> Bool {
   if not @named.all(dancer => is_called(set, call.who, dancer)) { return false }
 
   (me, other) = (@named.first() else 0, @named.last() else 0)
-  (body, figure) = (set[me], call.figure)
+  (body, figure) = (set[me], call.name.figure())
   must_meet = figure is :pass_through | :dosado | :star_through | :square_through
     | :right_and_left_through | :ladies_chain
   needs_couples = figure is :half_sashay | :square_through | :right_and_left_through | :ladies_chain
     | :bend_the_line | :trade_by
+  is_for_four_ladies = call.name.title() is "four ladies chain" | "4 ladies chain"
+  is_for_two_ladies = call.name.title() is "two ladies chain" | "2 ladies chain"
+  is_for_all = model.is_for_all(figure) or is_for_four_ladies
   is_circle = figure is :circle_left | :circle_right
 
   match @sentence {
-    :takes_eight => model.is_for_all(figure) and call.who is not :everyone
-    :no_centers => is_square(set) and call.who is :centers | :ends and not model.is_for_all(figure)
+    :takes_eight => is_for_all and call.who is not :everyone
+    :no_centers => is_square(set) and call.who is :centers | :ends and not is_for_all
+    :which_two => is_for_two_ladies and is_square(set) and call.who is :everyone
     :collide => {
       called = everyone.filter(one => is_called(set, call.who, one))
       walls = Set.of(called.map(one => eighth(set, one) / 2))
@@ -113,7 +119,8 @@ fn Complaint.is_fair(self, set: Bodies, call: Call) -> Bool {
     :square_trade_by => figure is :trade_by and is_square(set)
     :no_ring =>
       is_circle and not is_square(set) and not (is_lines(set) and set.all(one => one.depth() == 1))
-    :no_square => figure is :right_and_left_grand | :promenade and not is_square(set)
+    :no_square =>
+      (figure is :right_and_left_grand | :promenade or is_for_four_ladies) and not is_square(set)
     :corner_is_boy => figure is :allemande_left
       and is_boy(me)
       and is_boy(other)
@@ -135,10 +142,11 @@ fn Complaint.is_fair(self, set: Bodies, call: Call) -> Bool {
 test "every refusal from every position says something that's true" {
   set_time_limit(120s)
   var complaints = Map<Refusal, Complaint>(), unfair = List<Text>()
+  every_call = Who.all.flat_map(who => all_names.map(name => NamedCall { who, name }))
   for floor, _ in reachable_floors() {
     set = bodies(floor)
-    for call in all_calls {
-      _ = dance.perform(floor, call) catch refusal {
+    for call in every_call {
+      _ = dance.perform(floor, call.plain_call(floor)) catch refusal {
         complaint = complaints.get_or_insert_by(refusal, () => understood(refusal.reason()))
         if not complaint.is_fair(set, call) {
           unfair.push("{call.words()} from {sketch(floor)}: {refusal.reason()}")

@@ -1,6 +1,7 @@
 // Reads a call as a caller types it. Any word of its name may be cut short, if that leaves no
 // doubt.
 import ./calls { Call, Figure }
+import ./names { Name, NamedCall, all_names }
 import ./pairs { Who }
 
 table who_named(word: Str) -> Who? {
@@ -14,50 +15,56 @@ table who_named(word: Str) -> Who? {
   else                               => none
 }
 
-const other_names: List<(Figure, Text)> = [
-  (:right_and_left_grand, "grand right and left"),
-  (:promenade, "promenade home"),
-  (:dosado, "do sa do"),
-  (:dosado, "do si do"),
-  (:dosado, "dosido"),
-  (:square_through, "square through 4"),
-  (:square_through, "square through four"),
-  (:ladies_chain, "four ladies chain"),
-  (:trade, "partner trade"),
-  (:turn_back, "u turn back"),
+const other_spellings: List<(Name, Text)> = [
+  (:plain(:right_and_left_grand), "grand right and left"),
+  (:plain(:promenade), "promenade home"),
+  (:plain(:dosado), "do sa do"),
+  (:plain(:dosado), "do si do"),
+  (:plain(:dosado), "dosido"),
+  (:plain(:square_through), "square through 4"),
+  (:plain(:square_through), "square through four"),
+  (:plain(:trade), "partner trade"),
+  (:plain(:turn_back), "u turn back"),
+  (:strict(:four_ladies), "four girls chain"),
+  (:strict(:four_ladies_by_digit), "4 girls chain"),
+  (:strict(:two_ladies), "two girls chain"),
+  (:strict(:two_ladies_by_digit), "2 girls chain"),
 ]
 
-// What a line could mean so far. `figures` is in the order of `Figure.all`.
-data Reading { who: Who, figures: List<Figure> }
+// What a line could mean so far. `names` is in the order of `all_names`.
+data Reading { who: Who, names: List<Name> }
 
 fn read(line: Str) -> Reading {
   words = plain_words(line)
 
+  // A number on its own isn't short for a call that begins with it.
+  if words is [word] and word.to_int() is not none { return Reading { who: :everyone, names: [] } }
+
   // A figure's name is tried first, since "ladies chain" isn't for the ladies alone.
-  figures = figures_named(words)
-  if figures.is_empty() and words.first() is some(first) and who_named(first) is some(who) {
-    return Reading { who, figures: figures_named(words[1..]) }
+  names = names_fitting(words)
+  if names.is_empty() and words.first() is some(first) and who_named(first) is some(who) {
+    return Reading { who, names: names_fitting(words[1..]) }
   }
 
-  Reading { who: :everyone, figures }
+  Reading { who: :everyone, names }
 }
 
 fn plain_words(line: Str) -> List<Text> {
   plain = line.lower_ascii().replace("-", " ").replace("&", " and ").replace("thru", "through")
 
-  // "girls chain" can't be among the other names, or "girls" alone would be short for it.
+  // "girls chain" can't be among the other spellings, or "girls" alone would be short for it.
   spaced = plain.words().list().join(" ").replace("girls ch", "ladies ch")
   spaced.words().map(word => copy word)
 }
 
-fn figures_named(words: [Text]) -> List<Figure> {
+fn names_fitting(words: [Text]) -> List<Name> {
   // "trade" is a whole name as well as the start of "trade by".
   typed = words.join(" ")
-  if Figure.all.first_where(figure => figure.title == typed) is some(figure) { return [figure] }
+  if all_names.first_where(name => name.title() == typed) is some(name) { return [name] }
 
-  Figure.all.filter(figure => {
-    is_start_of(words, figure.title)
-      or other_names.any(((named, name)) => named == figure and is_start_of(words, name))
+  all_names.filter(name => {
+    is_start_of(words, name.title())
+      or other_spellings.any(((named, spelling)) => named == name and is_start_of(words, spelling))
   })
 }
 
@@ -70,36 +77,36 @@ fn is_start_of(words: [Text], name: Str) -> Bool {
   true
 }
 
-pub type Unclear = unknown | no_figure | ambiguous(List<Figure>)
+pub type Unclear = unknown | no_figure | ambiguous(List<Name>)
 
 pub fn Unclear.reason(self) -> Text {
   match self {
     :unknown => "The dancers don't know that one. They know only the calls in the list."
     :no_figure => "Say which call they should do."
-    :ambiguous(figures) => "Do you mean {figures.map(figure => figure.title).join(" or ")}?"
+    :ambiguous(names) => "Do you mean {names.map(name => name.title()).join(" or ")}?"
   }
 }
 
-pub fn parse(line: Str) -> Call {
+pub fn parse(line: Str) -> NamedCall {
   reading = read(line)
-  if reading.figures is [figure] { return Call { who: reading.who, figure } }
-  if reading.figures.is_empty() { fail Unclear.unknown }
-  if reading.figures.size == Figure.all.size { fail Unclear.no_figure }
-  fail Unclear.ambiguous(reading.figures)
+  if reading.names is [name] { return NamedCall { who: reading.who, name } }
+  if reading.names.is_empty() { fail Unclear.unknown }
+  if reading.names.size == all_names.size { fail Unclear.no_figure }
+  fail Unclear.ambiguous(reading.names)
 }
 
 // The first call that the line could become, once some of a figure's name has been typed.
-pub fn likeliest(line: Str) -> Call? {
+pub fn likeliest(line: Str) -> NamedCall? {
   reading = read(line)
-  if reading.figures.size == Figure.all.size { return none }
-  Call { who: reading.who, figure: try reading.figures.first() }
+  if reading.names.size == all_names.size { return none }
+  NamedCall { who: reading.who, name: try reading.names.first() }
 }
 
 // The call for the same dancers that's next in the list, which wraps around.
 pub fn next_in_list(line: Str, is_forward: Bool) -> Call {
   count = Figure.all.size
   at = match likeliest(line) {
-    some(call) => (Int(call.figure) + if is_forward { 1 } else { -1 }).floor_mod(count)
+    some(call) => (Int(call.name.figure()) + if is_forward { 1 } else { -1 }).floor_mod(count)
     none => if is_forward { 0 } else { count - 1 }
   }
 

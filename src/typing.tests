@@ -1,13 +1,21 @@
 import ./calls { all_calls }
 
+fn every_call() -> List<NamedCall> {
+  Who.all.flat_map(who => all_names.map(name => NamedCall { who, name }))
+}
+
 test "every call can be typed as the screen writes it" {
-  for call in all_calls { expect parse(call.words()) == call }
+  for call in all_calls {
+    expect parse(call.words()) == NamedCall { who: call.who, name: :plain(call.figure) }
+  }
+
+  for call in every_call() { expect parse(call.words()) == call }
 }
 
 test "callers' own spellings are understood" {
   expect parse("  HEADS  Square Thru 4 ").words() == "heads square through"
   expect parse("head ladies chain").words() == "heads ladies chain"
-  expect parse("four ladies chain").words() == "ladies chain"
+  expect parse("four ladies chain").words() == "four ladies chain"
   expect parse("Do-si-do").words() == "dosado"
   expect parse("ladies U-turn back").words() == "girls turn back"
   expect parse("all circle left").words() == "circle left"
@@ -23,7 +31,9 @@ test "every other word for the dancers calls the right ones" {
     ("ladies", Who.girls),
   )
 
-  for word in words.words() { expect parse("{word} trade") == Call { who, figure: :trade } }
+  for word in words.words() {
+    expect parse("{word} trade") == NamedCall { who, name: :plain(:trade) }
+  }
 }
 
 test "every other name for a figure calls the right one" {
@@ -45,14 +55,14 @@ test "words can be cut short" {
 }
 
 test "nothing is guessed" {
-  expect parse("circle") fails :ambiguous([:circle_left, :circle_right])
+  expect parse("circle") fails :ambiguous([:plain(:circle_left), :plain(:circle_right)])
   expect parse(each("heads", "-")) fails :no_figure
   expect parse(
     each("swing thru", "square thru 3", "circle left half", "heads sides trade", "é")
   ) fails :unknown
 }
 
-test "any line can be read" (line: Text) { expect read(line).figures.size <= Figure.all.size }
+test "any line can be read" (line: Text) { expect read(line).names.size <= all_names.size }
 
 test "saying only who is called is no call" {
   expect parse(each("boys", "girls")) fails :no_figure
@@ -76,8 +86,8 @@ test "the other words for the dancers are no call either, unless they begin one 
 }
 
 test "a call that's cut short is never taken for another" {
-  for call in all_calls {
-    title = call.figure.title
+  for call in every_call() {
+    title = call.name.title()
     for size in 0..title.size {
       typed = title.first_bytes(size)
 
@@ -89,4 +99,29 @@ test "a call that's cut short is never taken for another" {
       expect (line, understood) == (line, call)
     }
   }
+}
+
+test "a short form of a strict name is read and finished as that name" {
+  (typed, name) = each(
+    ("f", "four ladies chain"),
+    ("four g", "four ladies chain"),
+    ("all 4", "4 ladies chain"),
+    ("4 girls", "4 ladies chain"),
+    ("t l", "two ladies chain"),
+    ("Two Girls Ch", "two ladies chain"),
+    ("2 g c", "2 ladies chain"),
+    ("heads 2", "heads 2 ladies chain"),
+  )
+
+  expect parse(typed).words() == name and likeliest(typed)?.words() == name
+}
+
+test "a short form that fits several names is finished as a plain one, and never danced" {
+  expect likeliest("t")?.words() == "trade by"
+  expect parse("t") fails :ambiguous([
+    :plain(:trade_by),
+    :plain(:trade),
+    :plain(:turn_back),
+    :strict(:two_ladies),
+  ])
 }

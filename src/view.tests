@@ -6,6 +6,7 @@ import ./dancers { Dancer }
 import ./diagrams { bodies, sketch, sketch_of_picture }
 import ./floor { Floor }
 import ./model { Bodies }
+import ./names { Name, StrictName }
 import ./pairs { Who }
 
 with Fs, Disk, FileInfo, FileControl = FakeDisk.new()
@@ -323,7 +324,10 @@ fn Practice.take_step(edit self, edit round: Round, step: Step) {
       _ = @press(hint)
       if round.now() == model.home() { return }
       way = between(@press(hint), "The way home: ", ".")
-      for line in way.split_text(", ") { @call(edit round, typing.parse(line)) }
+      for line in way.split_text(", ") {
+        @call(edit round, typing.parse(line).plain_call(@app.sequence.floor))
+      }
+
       expect round.is_won()
     }
     :take_back => {
@@ -512,4 +516,33 @@ test "Tab finishes four ladies chain as itself, and nobody in lines is ready for
   screen = practice.press("{to_facing_lines}four\t")
   expect practice.app.typed == "four ladies chain"
   expect not screen.contains("Ready") and screen.contains("Nobody is positioned for it.")
+}
+
+test "under a strict name, the screen says who is ready just as Enter finds them" {
+  set_time_limit(120s)
+  start = each("", to_facing_lines, "heads star thru\r", "allemande left\r", "heads half sashay\r")
+  var practice = Practice.new()
+  _ = practice.press(start)
+  for name in StrictName.all {
+    var panels = List<Text>(), ready = List<Who>()
+    for who in Who.all {
+      panels.push(calls_panel(practice.press("{who.name} {name.title}")))
+      if practice.press("\r").contains("Refused") { continue }
+      ready.push(who)
+      _ = practice.press(undo)
+    }
+
+    groups = if ready.has(:everyone) { "everyone" } else { ready.map(who => who.name).join(", ") }
+    for at, who in Who.all {
+      line = if ready.is_empty() {
+        "Nobody is positioned for it."
+      } else if ready.has(who) {
+        "Ready: {groups}"
+      } else {
+        "Not for {who.name}. Ready: {groups}"
+      }
+
+      expect panels[at].ends_with("{Name.strict(name).explanation()} {line}")
+    }
+  }
 }
