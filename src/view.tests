@@ -546,3 +546,23 @@ test "under a strict name, the screen says who is ready just as Enter finds them
     }
   }
 }
+
+test "dancers in waves can trade, but not as partners" {
+  var practice = Practice.new()
+  _ = practice.press("{to_facing_lines}boys turn back\r")
+  expect practice.picture() == ". . . . / cv D^ bv C^ / Av d^ Bv a^ / . . . ."
+  for line in ["partner trade", "part"] {
+    expect practice.refuse(line, "partner trade").contains("aren't side by side, facing the same")
+  }
+
+  _ = practice.press("trade\r")
+  expect practice.picture() == ". . . . / Dv c^ Cv b^ / dv A^ av B^ / . . . ."
+}
+
+test "the couples in a line can partner trade, but not its two ends" {
+  var practice = Practice.new()
+  _ = practice.press(to_facing_lines)
+  expect practice.refuse("ends partner trade", "ends partner trade").contains("aren't side by side")
+  expect practice.press("partner trade\r").contains("3. trade")
+  expect practice.picture() == ". . . . / D^ c^ C^ b^ / dv Av av Bv / . . . ."
+}
