@@ -28,6 +28,9 @@ const spellings: List<(Text, Text)> = [
   ("tw", "two ladies chain"),
   ("2 ladies chain", "2 ladies chain"),
   ("2 girls chain", "2 ladies chain"),
+  ("trade", "trade"),
+  ("partner trade", "partner trade"),
+  ("par", "partner trade"),
 ]
 
 // Returns whether the call was danced.

@@ -223,12 +223,18 @@ pub fn after(before: Bodies, call: Call) -> Bodies? {
   if is_clear { squared } else { ended }
 }
 
+fn are_all_in_couples(set: Bodies, who: Who) -> Bool {
+  called = everyone.map(me => is_called(set, who, me))
+  everyone.all(me => not called[me] or couple_side(set, called, me) is not none)
+}
+
 // The same, for a call as the caller named it.
 pub fn after_name(before: Bodies, who: Who, name: Str) -> Bodies? {
   is_whole_square = is_square(before) and who is :everyone
   (plain_name, is_allowed) = match name {
     "four ladies chain" | "4 ladies chain" => ("ladies chain", is_whole_square)
     "two ladies chain" | "2 ladies chain" => ("ladies chain", not is_whole_square)
+    "partner trade" => ("trade", are_all_in_couples(before, who))
     else => (name, true)
   }
 
