@@ -4,7 +4,6 @@
 - SPEC.md names only circle left and pass through. The set here is sixteen beginners' calls, with none that is danced from waves. Is that the right set?
 - A real caller says how far to circle. Here a circle always stops at the next wall.
 - Some callers use "heads" for whoever stands at the head walls. Here it means couples A and C, and in a square, boys A and C with whoever shares their walls.
-- A figure's other names are only names. So "partner trade" is accepted from waves. Should it be refused?
 
 ## Rules that must always hold
 1. No two dancers finish a call on the same spot, and nobody leaves the floor.
@@ -22,7 +21,8 @@
 - Dancers who face across the square step into the middle for a call that needs them face to face. If only some of those called face in, the refusal names one who doesn't. Centers who finish a call with an empty wall before or behind them step out to it, unless the ends stand as in lines.
 - Square through is always four hands. Right and left through and ladies chain need each girl on a boy's right.
 - "four ladies chain" and "4 ladies chain" are accepted only for everyone in a square, where "ladies chain" is. "two ladies chain" and "2 ladies chain" are accepted wherever "ladies chain" is, except for everyone in a square, who are told to call heads or sides. "girls" may stand for "ladies" in each.
-- Those names are strict. A refusal uses the name that was given, with "ladies" for "girls", but a call that's accepted is listed and saved under its plain name. A short form that fits only one strict name follows its rule, and Tab finishes it as that name. The screen explains that name, says who is ready for it, and says if those who were called aren't.
+- "partner trade" is accepted only where "trade" is, and only if every two who would trade stand next to each other and face the same way. They may be of either sex.
+- Those five names are strict. A refusal uses the name that was given, with "ladies" for "girls", but a call that's accepted is listed and saved under its plain name. A short form that fits only one strict name follows its rule, and Tab finishes it as that name. The screen explains that name, says who is ready for it, and says if those who were called aren't.
 - Allemande left ends in a square. If the new couples would be between walls, they move on counterclockwise to the next.
 - A digit is typed like any other character. Enter on a line that holds only 0, 1, 2 or 3, spaces aside, begins that round and clears the line, and drops an unsaved sequence without asking. Until then, the line says what Enter will do. Any other number on its own isn't understood.
 - ? opens the help only while the line is empty.

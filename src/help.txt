@@ -7,6 +7,8 @@ A call is for everyone, unless you begin it by saying who:
                   shares a wall with [A] or [C] counts as a head.
   centers, ends   the four in the middle of the floor, or the others
   boys, girls
+"four ladies chain" is only for everyone in a square, "two ladies chain"
+is for any other ladies chain, and "partner trade" is only for couples.
 
 Tab     finish the call          1-3 Enter  easy, medium or hard round
 ↑ ↓     browse the calls         0 Enter    open floor, starting at home

@@ -10,6 +10,7 @@ pub table StrictName   | title: Str          | figure: Figure {
   four_ladies_by_digit | "4 ladies chain"    | :ladies_chain
   two_ladies           | "two ladies chain"  | :ladies_chain
   two_ladies_by_digit  | "2 ladies chain"    | :ladies_chain
+  partner_trade        | "partner trade"     | :trade
 }
 
 pub type Name = plain(Figure) | strict(StrictName)
@@ -37,6 +38,8 @@ pub fn Name.explanation(self) -> Str {
     :plain(figure) => calls.explanation(figure)
     :strict(:four_ladies | :four_ladies_by_digit) => "Everyone in a square, facing in, girls on the right: all four girls cross to the opposite wall."
     :strict(:two_ladies | :two_ladies_by_digit) => "Facing couples, girls on the right: the girls change spots. From a square, call heads or sides."
+    :strict(:partner_trade) =>
+      "A couple, side by side and facing the same way: walk a half circle into each other's spots."
   }
 }
 
@@ -49,6 +52,7 @@ pub fn NamedCall.words(self) -> Text {
 // Returns the plain call to dance and to list, or fails with a Refusal if the name rules it out
 // here. The plain call may yet be refused.
 pub fn NamedCall.plain_call(self, floor: Floor) -> Call {
+  call = Call { who: @who, figure: @name.figure() }
   match @name {
     :plain(_) => {}
     :strict(:four_ladies | :four_ladies_by_digit) => {
@@ -58,9 +62,14 @@ pub fn NamedCall.plain_call(self, floor: Floor) -> Call {
     :strict(:two_ladies | :two_ladies_by_digit) => {
       if floor.shape is :square and @who is :everyone { fail Refusal.which_two_ladies }
     }
+    :strict(:partner_trade) => {
+      // If they can't trade at all, that's the reason to give.
+      _ = dance.perform(floor, call)
+      _ = pairs.couples(floor, @who)
+    }
   }
 
-  Call { who: @who, figure: @name.figure() }
+  call
 }
 
 // Where the call leaves the dancers, or none if it's refused.

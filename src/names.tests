@@ -12,6 +12,13 @@ fn is_as_it_sounds(name: StrictName, before: Floor, ended: Floor) -> Bool {
   match name {
     :four_ladies | :four_ladies_by_digit => only_girls and crossed == 4
     :two_ladies | :two_ladies_by_digit => only_girls and moved.size >= 2 and crossed <= 2
+    :partner_trade => moved.size >= 2 and moved.all(dancer => {
+      facing = before.facing(dancer)
+      [facing.left, facing.right].any(side => {
+        partner = before.neighbor(dancer, side) else return false
+        before.facing(partner) == facing and ended.place(dancer) == before.place(partner)
+      })
+    })
   }
 }
 

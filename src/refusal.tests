@@ -75,7 +75,8 @@ fn Complaint.is_fair(self, set: Bodies, call: NamedCall) -> Bool {
   must_meet = figure is :pass_through | :dosado | :star_through | :square_through
     | :right_and_left_through | :ladies_chain
   needs_couples = figure is :half_sashay | :square_through | :right_and_left_through | :ladies_chain
-    | :bend_the_line | :trade_by
+      | :bend_the_line | :trade_by
+    or call.name.title() == "partner trade"
   is_for_four_ladies = call.name.title() is "four ladies chain" | "4 ladies chain"
   is_for_two_ladies = call.name.title() is "two ladies chain" | "2 ladies chain"
   is_for_all = model.is_for_all(figure) or is_for_four_ladies

@@ -23,7 +23,6 @@ const other_spellings: List<(Name, Text)> = [
   (:plain(:dosado), "dosido"),
   (:plain(:square_through), "square through 4"),
   (:plain(:square_through), "square through four"),
-  (:plain(:trade), "partner trade"),
   (:plain(:turn_back), "u turn back"),
   (:strict(:four_ladies), "four girls chain"),
   (:strict(:four_ladies_by_digit), "4 girls chain"),

@@ -43,7 +43,6 @@ test "every other name for a figure calls the right one" {
   expect parse("square through four").words() == "square through"
   expect parse(each("girls chain", "Girls  ch")).words() == "ladies chain"
   expect parse("side girls chain").words() == "sides ladies chain"
-  expect parse("partner trade").words() == "trade"
 }
 
 test "words can be cut short" {
@@ -111,6 +110,8 @@ test "a short form of a strict name is read and finished as that name" {
     ("Two Girls Ch", "two ladies chain"),
     ("2 g c", "2 ladies chain"),
     ("heads 2", "heads 2 ladies chain"),
+    ("partner trade", "partner trade"),
+    ("ends par", "ends partner trade"),
   )
 
   expect parse(typed).words() == name and likeliest(typed)?.words() == name
@@ -118,6 +119,8 @@ test "a short form of a strict name is read and finished as that name" {
 
 test "a short form that fits several names is finished as a plain one, and never danced" {
   expect likeliest("t")?.words() == "trade by"
+  expect likeliest("p t")?.words() == "pass through"
+  expect parse("p t") fails :ambiguous([:plain(:pass_through), :strict(:partner_trade)])
   expect parse("t") fails :ambiguous([
     :plain(:trade_by),
     :plain(:trade),

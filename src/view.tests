@@ -520,7 +520,14 @@ test "Tab finishes four ladies chain as itself, and nobody in lines is ready for
 
 test "under a strict name, the screen says who is ready just as Enter finds them" {
   set_time_limit(120s)
-  start = each("", to_facing_lines, "heads star thru\r", "allemande left\r", "heads half sashay\r")
+  start = each(
+    "",
+    to_facing_lines,
+    "{to_facing_lines}boys turn back\r",
+    "heads star thru\r",
+    "allemande left\r",
+    "heads half sashay\r",
+  )
   var practice = Practice.new()
   _ = practice.press(start)
   for name in StrictName.all {
