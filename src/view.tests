@@ -573,3 +573,18 @@ test "the couples in a line can partner trade, but not its two ends" {
   expect practice.press("partner trade\r").contains("3. trade")
   expect practice.picture() == ". . . . / D^ c^ C^ b^ / dv Av av Bv / . . . ."
 }
+
+// The words in the panel on the left, as one line.
+fn floor_panel(screen: Str) -> Text {
+  screen.lines().filter_map(line => line.split_text("│").get(1)).join(" ").words().list().join(" ")
+}
+
+test "a small window says so in the floor's place, and the keys go on working" {
+  var practice = Practice.new()
+  practice.session.resize((60, 18))
+  expect floor_panel(practice.press("")) == "The window is too small."
+
+  _ = practice.press("heads square through\r")
+  practice.session.resize((80, 24))
+  expect practice.picture() == diagrams.corner_box
+}
