@@ -588,3 +588,47 @@ test "a small window says so in the floor's place, and the keys go on working" {
   practice.session.resize((80, 24))
   expect practice.picture() == diagrams.corner_box
 }
+
+// Whether the floor has all eight dancers, each with the arrow for their facing next to them.
+fn shows_everyone(screen: Str, floor: Floor) -> Bool {
+  lines = screen.lines()
+  cells = lines.map(line => line.char_list())
+  Dancer.all.all(dancer => {
+    y = lines.find_where(line => line.starts_with("│") and line.contains(dancer.badge()))
+      else return false
+    x = lines[y].cut_text(dancer.badge()).0.char_count() + 1
+    (arrow, places) = match floor.facing(dancer) {
+      :north => ('▲', [(0, -1), (2, 0)])
+      :south => ('▼', [(0, 1), (2, 0)])
+      :east => ('►', [(2, 0), (2, 0)])
+      :west => ('◄', [(-2, 0), (-2, 0)])
+    }
+
+    places.any(((east, south)) => cells.get(y + south)?.get(x + east) == arrow)
+  })
+}
+
+test "a window of any size shows every dancer and arrow, or else says that it's too small" {
+  set_time_limit(120s)
+  var practice = Practice.new()
+  _ = practice.press(each("", "turn back\r", to_facing_lines, "sides square through\r"))
+  _ = practice.watch()
+  for columns in 24..=82 {
+    for rows in 1..=25 {
+      practice.session.resize((columns, rows))
+      screen = practice.press("")
+      says_so = [screen, floor_panel(screen)].any(text => text.contains("The window is too small."))
+      is_whole = shows_everyone(screen, practice.app.sequence.floor)
+      expect (columns, rows, says_so) == (columns, rows, not is_whole)
+      expect is_whole or columns < 68 or rows < 14
+    }
+  }
+}
+
+test "the keys work in a window of any size" {
+  var practice = Practice.new()
+  practice.session.resize((each(0, 1, 10, 44, 60), each(0, 1, 5, 18)))
+  _ = practice.press("trade\r0\rsides trade\r{undo}heads sq\t\r")
+  practice.session.resize((80, 24))
+  expect practice.picture() == diagrams.corner_box
+}
