@@ -27,6 +27,7 @@
 - A digit is typed like any other character. Enter on a line that holds only 0, 1, 2 or 3, spaces aside, begins that round and clears the line, and drops an unsaved sequence without asking. Until then, the line says what Enter will do. Any other number on its own isn't understood.
 - ? opens the help only while the line is empty.
 - "all" and "ladies" on their own are short for allemande left and ladies chain, which they begin. Any other word for the dancers needs a call after it.
+- Whenever the floor has no room for all eight dancers with their arrows, where they are at that moment, it says in their place that the window is too small. If those words are cramped there, they also cover the heading. The keys go on working, and a larger window brings the floor back. Dancers who are passing may cover each other for a moment, at any size.
 - In the picture, the boys stand still during a ladies chain.
 - A call takes effect at once. One that's entered while the dancers are still moving cuts that animation short.
 - Calling can go on after the dancers are home, and the sequence can be saved whenever they're home again. Hints don't stop it from being saved.

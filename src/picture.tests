@@ -153,3 +153,26 @@ test "a girl turns left in a ladies chain" {
   half_way = after_ticks(floor_of(facing_lines), Call { figure: :ladies_chain }, ticks_per_beat / 2)
   expect half_way.pose(:girl_a).facing == :west
 }
+
+test "a frame with room for the whole grid has room for every step of a call" {
+  set_time_limit(120s)
+
+  // Those at the edge who face out and half sashay go farthest from the middle.
+  start = floor_of(each(". c^ C^ . / D< . . b> / d< . . B> / . Av av .", facing_lines, waves))
+  var cut_off = Set<(Int, Int)>()
+  for call in all_calls {
+    routine = dance.perform(start, call) catch _ { continue }
+    var playing = Motion.new(start, routine.beats)
+    while not playing.is_still() {
+      for columns in 22..=66 {
+        for rows in 4..=27 {
+          if not fits(columns, rows, playing) { cut_off.add((columns, rows)) }
+        }
+      }
+
+      playing.tick()
+    }
+  }
+
+  expect cut_off.keys() == []
+}

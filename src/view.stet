@@ -6,6 +6,7 @@ import ./app { App, Opening, Tone }
 import ./call_list
 import ./calls { Call }
 import ./formations
+import ./motion { Motion }
 import ./notes
 import ./picture
 import ./typing
@@ -14,6 +15,7 @@ const tick = 50ms
 
 const help: Str = embed "help.txt"
 const key_help = "? help  0-3 Enter: new round  ^T hint  ^Z undo  ^S save  ^O notes  ^Q quit"
+const too_small = "The window is too small."
 
 table style_of(tone: Tone) -> Style {
   :plain => Style {}
@@ -31,9 +33,7 @@ table what_enter_does(opening: Opening) -> Str {
 pub fn show(edit app: App, notes_path: Path) {
   heading(app)
   ui.row(height: :fill, () => {
-    ui.panel(formations.name(app.sequence.floor), width: :fill, () => {
-      ui.canvas((edit frame) => picture.draw(edit frame, app.motion))
-    })
+    ui.panel(formations.name(app.sequence.floor), width: :fill, () => dance_floor(app.motion))
 
     call_list.show(app.sequence.floor, app.typed)
   })
@@ -61,6 +61,21 @@ pub fn show(edit app: App, notes_path: Path) {
   if ui.is_pressed(:char('q'), mods: :ctrl) { ui.quit() }
   if not app.motion.is_still() and ui.every("motion", tick) { app.tick() }
   page_dialog(edit app)
+}
+
+fn dance_floor(motion: Motion) {
+  ui.with_size((columns, rows) => {
+    if picture.fits(columns, rows, motion) {
+      return ui.canvas((edit frame) => picture.draw(edit frame, motion))
+    }
+
+    ui.text(too_small, style: style_of(:bad))
+
+    // The floor's place shrinks to nothing long before the window does, so say it at the top too.
+    if columns < "The window is".size or rows < 2 {
+      ui.overlay(:top_left, width: :fill, () => ui.text(too_small, style: style_of(:bad)))
+    }
+  })
 }
 
 fn save_note(edit app: App, path: Path) {

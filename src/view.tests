@@ -620,7 +620,7 @@ test "a window of any size shows every dancer and arrow, or else says that it's 
       says_so = [screen, floor_panel(screen)].any(text => text.contains("The window is too small."))
       is_whole = shows_everyone(screen, practice.app.sequence.floor)
       expect (columns, rows, says_so) == (columns, rows, not is_whole)
-      expect is_whole or columns < 68 or rows < 14
+      expect is_whole or columns < 66 or rows < 7
     }
   }
 }
