@@ -44,6 +44,11 @@ pub type App {
   // **The picture comes to rest where the dancers really are.**
   claim @motion.resting_floor() == @sequence.floor
 
+  // **Only Enter on a round's number drops the round.** Undo takes back just one call.
+  claim every pub method except [enter, undo] {
+    identical(@scramble, old @scramble) and identical(@sequence, old @sequence)
+  }
+
 pub fn App.new(seed: Int) -> App {
   var app = App {
     rng: random.new(seed),
@@ -59,6 +64,12 @@ pub fn App.new(seed: Int) -> App {
 pub fn App.typed_opening(self) -> Opening? { opening_numbered(@typed.trim()) }
 
 pub fn App.enter(edit self) {
+  claim if (old @typed).trim() is "0" | "1" | "2" | "3" {
+    @sequence.calls.is_empty() and @typed.is_empty()
+  } else {
+    identical(@scramble, old @scramble) and @sequence.calls.starts_with(old @sequence.calls)
+  }
+
   opening = @typed_opening() else return @call_typed()
   @typed.clear()
   match opening {
@@ -141,7 +152,6 @@ fn App.way_home(self) -> List<Call> {
 // Gives away one call, and then, if asked again at the same position, all of them.
 pub fn App.hint(edit self) {
   claim before in_words(listed) { danced(old @sequence.floor, listed) == some(Floor.home()) }
-  claim identical(@sequence, old @sequence)
 
   way = @way_home()
   first = way.first() else return @say(:plain, "The dancers are home already.")
@@ -155,6 +165,9 @@ pub fn App.hint(edit self) {
 }
 
 pub fn App.undo(edit self) {
+  claim identical(@scramble, old @scramble)
+  claim @sequence.calls == (old @sequence.calls)[..max(old @sequence.calls.size - 1, 0)]
+
   undone = @sequence.undo() else return @say(:plain, "There's no call to take back.")
   @motion = Motion.new(@sequence.floor)
   @say(:plain, "Took back {undone.words()}.")

@@ -74,6 +74,25 @@ pub fn NamedCall.plain_call(self, floor: Floor) -> Call {
 
 // Where the call leaves the dancers, or none if it's refused.
 pub fn NamedCall.after(self, floor: Floor) -> Floor? {
+  // **A call is danced just where its plain call is, if its name allows that.**
+  claim result
+    == if is_allowed(self, floor) {
+      dance.after(floor, Call { who: @who, figure: @name.figure() })
+    } else {
+      none
+    }
+
   call = @plain_call(floor) catch _ { return none }
   dance.after(floor, call)
+}
+
+spec fn is_allowed(call: NamedCall, floor: Floor) -> Bool {
+  is_whole_square = floor.shape is :square and call.who is :everyone
+  match call.name {
+    :plain(_) => true
+    :strict(:four_ladies | :four_ladies_by_digit) => is_whole_square
+    :strict(:two_ladies | :two_ladies_by_digit) => not is_whole_square
+    :strict(:partner_trade) => pairs.in_line(floor, call.who) returns traders
+      and every (one, other) in traders { pairs.are_side_by_side(floor, one, other) }
+  }
 }

@@ -110,10 +110,27 @@ pub fn in_line(floor: Floor, who: Who) -> List<Pair> {
   found
 }
 
+// They're on spots next to each other, and face the same way, with neither ahead.
+pub spec fn are_side_by_side(floor: Floor, one: Dancer, other: Dancer) -> Bool {
+  facing = floor.facing(one)
+  floor.facing(other) == facing
+    and floor.spot(one).distance_to(floor.spot(other), facing) == 0
+    and floor.spot(one).distance_to(floor.spot(other), facing.right).abs() == 1
+}
+
 // Pairs up called dancers who are side by side and face the same way. The one on the left is first.
 pub fn couples(floor: Floor, who: Who) -> List<Pair> {
+  claim succeeds
+    == (in_line(floor, who) returns lined_up
+      and every (one, other) in lined_up { are_side_by_side(floor, one, other) })
+
   var found = in_line(floor, who)
-  for edit pair in found {
+  spec lined_up = found
+  for at, edit pair in found {
+    invariant found.size == lined_up.size
+    invariant every i in at..found.size { found[i] == lined_up[i] }
+    invariant every i in 0..at { are_side_by_side(floor, lined_up[i].0, lined_up[i].1) }
+
     (one, other) = pair
     if is_couple(floor, one, other) { continue }
     if not is_couple(floor, other, one) { fail Refusal.not_a_couple(one, other) }
@@ -124,6 +141,10 @@ pub fn couples(floor: Floor, who: Who) -> List<Pair> {
 }
 
 fn is_couple(floor: Floor, left: Dancer, right: Dancer) -> Bool {
+  claim result
+    == (are_side_by_side(floor, left, right)
+      and floor.spot(left).distance_to(floor.spot(right), floor.facing(left).right) > 0)
+
   floor.facing(left) == floor.facing(right)
     and floor.neighbor(left, floor.facing(left).right) == right
 }
