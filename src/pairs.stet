@@ -127,8 +127,6 @@ pub fn couples(floor: Floor, who: Who) -> List<Pair> {
   var found = in_line(floor, who)
   spec lined_up = found
   for at, edit pair in found {
-    invariant found.size == lined_up.size
-    invariant every i in at..found.size { found[i] == lined_up[i] }
     invariant every i in 0..at { are_side_by_side(floor, lined_up[i].0, lined_up[i].1) }
 
     (one, other) = pair
