@@ -24,7 +24,7 @@
 - "partner trade" is accepted only where "trade" is, and only if every two who would trade stand next to each other and face the same way. They may be of either sex.
 - Those five names are strict. A refusal uses the name that was given, with "ladies" for "girls", but a call that's accepted is listed and saved under its plain name. A short form that fits only one strict name follows its rule, and Tab finishes it as that name. The screen explains that name, says who is ready for it, and says if those who were called aren't.
 - Allemande left ends in a square. If the new couples would be between walls, they move on counterclockwise to the next.
-- A digit is typed like any other character. Enter on a line that holds only 0, 1, 2 or 3, spaces aside, begins that round and clears the line, and drops an unsaved sequence without asking. Until then, the line says what Enter will do. Any other number on its own isn't understood.
+- A digit is typed like any other character. Enter on a line that holds only 0, 1, 2 or 3, spaces aside, begins that round and clears the line, and drops an unsaved sequence without asking. Until then, the line says what Enter will do. Any other number on its own isn't understood. Tab finishes 2 or 4 as that ladies chain.
 - ? opens the help only while the line is empty.
 - "all" and "ladies" on their own are short for allemande left and ladies chain, which they begin. Any other word for the dancers needs a call after it.
 - Whenever the floor has no room for all eight dancers with their arrows, where they are at that moment, it says in their place that the window is too small. If those words are cramped there, they also cover the heading. The keys go on working, and a larger window brings the floor back. Dancers who are passing may cover each other for a moment, at any size.

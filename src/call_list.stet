@@ -12,7 +12,7 @@ const rows = 8
 const introduction = "Bright calls can be danced from here. To call four dancers, begin with heads, sides, centers, ends, boys or girls. Press ↓ to read about each call."
 
 pub fn show(floor: Floor, typed: Str) {
-  chosen = typing.likeliest(typed)
+  chosen = if typing.is_number(typed) { none } else { typing.likeliest(typed) }
   ui.panel("Calls", width: :fixed(44), padding: (1, 0), () => {
     ui.row(height: :fixed(rows), gap: 2, () => {
       for figures in Figure.all.chunks(rows) {

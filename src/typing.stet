@@ -36,9 +36,6 @@ data Reading { who: Who, names: List<Name> }
 fn read(line: Str) -> Reading {
   words = plain_words(line)
 
-  // A number on its own isn't short for a call that begins with it.
-  if words is [word] and word.to_int() is not none { return Reading { who: :everyone, names: [] } }
-
   // A figure's name is tried first, since "ladies chain" isn't for the ladies alone.
   names = names_fitting(words)
   if names.is_empty() and words.first() is some(first) and who_named(first) is some(who) {
@@ -86,7 +83,11 @@ pub fn Unclear.reason(self) -> Text {
   }
 }
 
+// A number on its own is no call, though it may be the start of one.
+pub fn is_number(line: Str) -> Bool { plain_words(line) is [word] and word.to_int() is not none }
+
 pub fn parse(line: Str) -> NamedCall {
+  if is_number(line) { fail Unclear.unknown }
   reading = read(line)
   if reading.names is [name] { return NamedCall { who: reading.who, name } }
   if reading.names.is_empty() { fail Unclear.unknown }

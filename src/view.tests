@@ -632,3 +632,12 @@ test "the keys work in a window of any size" {
   practice.session.resize((80, 24))
   expect practice.picture() == diagrams.corner_box
 }
+
+test "Tab finishes a number as the call that it begins, and nobody is ready until then" {
+  var practice = Practice.new()
+  number = each("2", "4")
+  expect not practice.press(number).contains("Ready")
+  screen = practice.press("\t")
+  expect practice.app.typed == "{number} ladies chain"
+  expect screen.contains("Ready: ") and not screen.contains("Enter begins")
+}
