@@ -1,9 +1,7 @@
 # Notes
 
 ## Open questions
-- SPEC.md names only circle left and pass through. The set here is sixteen beginners' calls, with none that is danced from waves. Is that the right set?
-- A real caller says how far to circle. Here a circle always stops at the next wall.
-- Some callers use "heads" for whoever stands at the head walls. Here it means couples A and C, and in a square, boys A and C with whoever shares their walls.
+None.
 
 ## Rules that must always hold
 1. No two dancers finish a call on the same spot, and nobody leaves the floor.
@@ -16,6 +14,9 @@
 8. No key drops my round until I press Enter on a round's number, or quit.
 
 ## Other rules
+- The calls are the sixteen in the list on the screen.
+- A circle always stops at the next wall.
+- "heads" means couples A and C, and in a square, boys A and C with whoever shares their walls. The sides are the other four.
 - Home means that everyone is on their own spot and facing in.
 - A session opens on an easy scramble. The shortest way home is 2 calls on easy, 3 or 4 on medium, and 5 to 7 on hard.
 - Dancers who face across the square step into the middle for a call that needs them face to face. If only some of those called face in, the refusal names one who doesn't. Centers who finish a call with an empty wall before or behind them step out to it, unless the ends stand as in lines.
