@@ -12,21 +12,38 @@ None.
 6. Only a sequence that really brings everyone home is saved as a calling note, and the note brings them home when I read it back.
 7. Saving a note never loses the notes that I already have.
 8. No key drops my round until I press Enter on a round's number, or quit.
+9. Lead right, circle to a line, veer left, dive through, wheel and deal and ferris wheel never part a couple that dances them. The same two end side by side, facing the same way, with the same one on the left.
+10. A call is listed, hinted and saved in words that dance that same call when I type them, and my old notes still work.
 
 ## Other rules
-- The calls are the sixteen in the list on the screen.
+- The calls are the twenty-seven in the list on the screen. Hints, scrambles and shortest ways use them all, and a hint or a new round takes under a second.
+- If the list has no room for every call, it shows the page that has the call being typed, and says how many more there are.
+- Left and right are the dancers' own. A couple may be of either sex, unless a rule here says otherwise.
 - A circle always stops at the next wall.
 - "heads" means couples A and C, and in a square, boys A and C with whoever shares their walls. The sides are the other four.
 - Home means that everyone is on their own spot and facing in.
 - A session opens on an easy scramble. The shortest way home is 2 calls on easy, 3 or 4 on medium, and 5 to 7 on hard.
 - Dancers who face across the square step into the middle for a call that needs them face to face. If only some of those called face in, the refusal names one who doesn't. Centers who finish a call with an empty wall before or behind them step out to it, unless the ends stand as in lines.
-- Square through is always four hands. Right and left through and ladies chain need each girl on a boy's right.
+- Square through with no number, or with 4, is four hands however it's shortened, and is listed without a number. With 2 or 3, in digits or words, it stops after that many hands, without turning. Other numbers aren't understood.
+- Square through 2 and 3, flutter wheel and lead right are accepted just where square through is, for the same dancers. In a flutter wheel (or "flutterwheel") the two left-hand dancers change spots, and end facing the other couple. In lead right each couple wheels a quarter right, and ends back to back with the other.
+- Circle to a line, veer left, dive through and swing through are for everyone, from eight chain through position.
+  - Circle to a line: each outside couple and the couple that it faces make a line on the outside couple's side, facing in, with the inside couple on the left.
+  - Veer left: each couple slides left and forward, into a two-faced line with the couple that it faced.
+  - Dive through: the outside couples move into the center, and the inside couples move out and trade. Each inside couple must be a boy and a girl, either way round.
+  - Swing through: all step to right-hand waves. Those with a neighbor on their right trade, and then those with one on their left. It also starts from two waves of four, of either hand, without the step.
+- Wheel and deal and ferris wheel are for everyone, from two lines of four made of couples.
+  - Wheel and deal: each couple wheels half way round, toward the middle of its line. If both faced the same way, the right-hand couple ends in front. Otherwise they end facing each other.
+  - Ferris wheel is only for two-faced lines. Couples facing out do their part of wheel and deal. Those facing in pass to the far half of the center, and wheel to face each other.
+- Run pairs the dancers as if everyone traded, and exactly one of each pair must have been called. They change spots, and only that one turns around.
+- The heading over the floor says "Waves" for two waves of four, and "Two-faced lines" for those.
+- Right and left through and ladies chain need each girl on a boy's right.
 - "four ladies chain" and "4 ladies chain" are accepted only for everyone in a square, where "ladies chain" is. "two ladies chain" and "2 ladies chain" are accepted wherever "ladies chain" is, except for everyone in a square, who are told to call heads or sides. "girls" may stand for "ladies" in each.
 - "partner trade" is accepted only where "trade" is, and only if every two who would trade stand next to each other and face the same way. They may be of either sex.
 - Those five names are strict. A refusal uses the name that was given, with "ladies" for "girls", but a call that's accepted is listed and saved under its plain name. A short form that fits only one strict name follows its rule, and Tab finishes it as that name. The screen explains that name, says who is ready for it, and says if those who were called aren't.
 - Allemande left ends in a square. If the new couples would be between walls, they move on counterclockwise to the next.
 - A digit is typed like any other character. Enter on a line that holds only 0, 1, 2 or 3, spaces aside, begins that round and clears the line, and drops an unsaved sequence without asking. Until then, the line says what Enter will do. Any other number on its own isn't understood. Tab finishes 2 or 4 as that ladies chain.
 - ? opens the help only while the line is empty.
+- A short form that fits two calls asks which I mean. That includes "all l", which could be allemande left or a call for all, such as lead right.
 - "all" and "ladies" on their own are short for allemande left and ladies chain, which they begin. Any other word for the dancers needs a call after it.
 - Whenever the floor has no room for all eight dancers with their arrows, where they are at that moment, it says in their place that the window is too small. If those words are cramped there, they also cover the heading. The keys go on working, and a larger window brings the floor back. Dancers who are passing may cover each other for a moment, at any size.
 - In the picture, the boys stand still during a ladies chain.
