@@ -57,6 +57,7 @@ pub const home = ". cv Cv . / D> . . b< / d> . . B< / . A^ a^ ."
 pub const facing_lines = ". . . . / dv Dv cv Cv / A^ a^ B^ b^ / . . . ."
 pub const lines_facing_out = ". . . . / A^ a^ B^ b^ / dv Dv cv Cv / . . . ."
 pub const waves = ". . . . / d^ Dv c^ Cv / A^ av B^ bv / . . . ."
+pub const two_faced_lines = ". A> B> . / . c> b> . / . d< a< . / . D< C< ."
 
 // After heads square through, everyone faces their corner.
 pub const corner_box = ". . . . / D> c< C> b< / d> A< a> B< / . . . ."

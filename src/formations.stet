@@ -29,10 +29,30 @@ pub fn is_in_lines(floor: Floor) -> Bool {
   floor.shape is not :square and not Dancer.all.any(dancer => faces_lengthwise(floor, dancer))
 }
 
+// Whether they're in lines in which each dancer faces the other way from their neighbors.
+pub fn is_in_waves(floor: Floor) -> Bool {
+  is_in_lines(floor) and Dancer.all.all(dancer => count_alike_beside(floor, dancer) == 0)
+}
+
+// Whether each line is two couples who face opposite ways.
+pub fn is_in_two_faced_lines(floor: Floor) -> Bool {
+  is_in_lines(floor) and Dancer.all.all(dancer => count_alike_beside(floor, dancer) == 1)
+}
+
+// How many of those at a dancer's two shoulders face the same way.
+fn count_alike_beside(floor: Floor, dancer: Dancer) -> Int {
+  facing = floor.facing(dancer)
+  [facing.left, facing.right].count(
+    side => floor.neighbor(dancer, side) is some(other) and floor.facing(other) == facing
+  )
+}
+
 // What a caller would call this formation.
 pub fn name(floor: Floor) -> Str {
   if floor.is_home() { return "Home" }
   if floor.shape is :square { return "Square" }
+  if is_in_waves(floor) { return "Waves" }
+  if is_in_two_faced_lines(floor) { return "Two-faced lines" }
 
   ends_in =
     Dancer.all.count(dancer => faces_middle(floor, dancer) and not floor.spot(dancer).is_central())

@@ -1,4 +1,6 @@
-import ./diagrams { bodies, corner_box, facing_lines, floor_of, lines_facing_out, waves }
+import ./diagrams {
+  bodies, corner_box, facing_lines, floor_of, lines_facing_out, two_faced_lines, waves,
+}
 import ./model { Bodies }
 import ./reachable { reachable_floors }
 
@@ -6,7 +8,9 @@ test "formations have their callers' names" {
   expect name(Floor.home()) == "Home"
   expect name(floor_of(facing_lines)) == "Facing lines"
   expect name(floor_of(lines_facing_out)) == "Lines facing out"
-  expect name(floor_of(waves)) == "Lines"
+  expect name(floor_of(waves)) == "Waves"
+  expect name(floor_of(two_faced_lines)) == "Two-faced lines"
+  expect name(floor_of(". . . . / dv D^ c^ Cv / A^ av Bv b^ / . . . .")) == "Lines"
   expect name(floor_of(corner_box)) == "Eight chain through position"
   expect name(floor_of(". . . . / D> A> a< b< / d> c> C< B< / . . . ."))
     == "Double pass through position"
@@ -25,6 +29,8 @@ fn name_in_model(set: Bodies) -> Str {
   }
 
   if not set.all(body => body.dx.abs() == set[0].dx.abs()) { return "T-bone" }
+  if model.is_waves(set) { return "Waves" }
+  if model.is_two_faced(set) { return "Two-faced lines" }
   if has_depths(set, 1, 1) { return "Facing lines" }
   if has_depths(set, -1, -1) { return "Lines facing out" }
   if has_depths(set, 3, 1) { return "Double pass through position" }

@@ -71,6 +71,25 @@ pub fn is_lines(set: Bodies) -> Bool {
     and set.all(body => body.depth().abs() == 1 and body.dx.abs() == set[0].dx.abs())
 }
 
+// The side that the middle of the floor is on: 1 for the right, and -1 for the left.
+fn Body.inward(self) -> Int { @turn(1).depth().sign() }
+
+// The facings along each line, seen from either end, with 1 for the end's own way and -1 for the
+// other.
+fn has_lines(set: Bodies, facings: [Int]) -> Bool {
+  is_lines(set)
+    and set.all(
+      end => end.is_center()
+        or [1, 2, 3].all(
+          steps => set.has(end.walk(0, steps * end.inward()).turn(1 - facings[steps]))
+        )
+    )
+}
+
+pub fn is_waves(set: Bodies) -> Bool { has_lines(set, [1, -1, 1, -1]) }
+
+pub fn is_two_faced(set: Bodies) -> Bool { has_lines(set, [1, 1, -1, -1]) }
+
 fn can_see_each_other(a: Body, b: Body) -> Bool {
   (b.x - a.x) * a.dx + (b.y - a.y) * a.dy >= 0 and (a.x - b.x) * b.dx + (a.y - b.y) * b.dy >= 0
 }
