@@ -17,7 +17,7 @@ None.
 
 ## Other rules
 - The calls are the twenty-seven in the list on the screen. Hints, scrambles and shortest ways use them all, and a hint or a new round takes under a second.
-- If the list has no room for every call, it shows the page that has the call being typed, and says how many more there are.
+- The list shows a page of sixteen calls at a time, and says how many more there are. It turns to the page that has the call being typed.
 - Left and right are the dancers' own. A couple may be of either sex, unless a rule here says otherwise.
 - A circle always stops at the next wall.
 - "heads" means couples A and C, and in a square, boys A and C with whoever shares their walls. The sides are the other four.

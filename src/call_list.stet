@@ -7,15 +7,19 @@ import ./names { Name, NamedCall }
 import ./pairs { Who }
 import ./typing
 
+// The list shows a page at a time, in two columns, which leaves room for an explanation.
 const rows = 8
+const page_size = 2 * rows
 
 const introduction = "Bright calls can be danced from here. To call four dancers, begin with heads, sides, centers, ends, boys or girls. Press ↓ to read about each call."
 
 pub fn show(floor: Floor, typed: Str) {
   chosen = if typing.is_number(typed) { none } else { typing.likeliest(typed) }
+  first = Int(chosen?.name.figure() else Figure.all[0]) / page_size * page_size
+  page = Figure.all[first..].first_items(page_size)
   ui.panel("Calls", width: :fixed(44), padding: (1, 0), () => {
     ui.row(height: :fixed(rows), gap: 2, () => {
-      for figures in Figure.all.chunks(rows) {
+      for figures in page.chunks(rows) {
         ui.column(() => {
           for figure in figures {
             is_possible = not who_can_dance(floor, :plain(figure)).is_empty()
@@ -29,8 +33,17 @@ pub fn show(floor: Floor, typed: Str) {
       }
     })
 
-    ui.separator()
+    end_of_page(above: first, below: Figure.all.size - first - page.size)
     if chosen is some(call) { explain(floor, call) } else { ui.text(introduction) }
+  })
+}
+
+// A line under the list, which says how many calls are on other pages.
+fn end_of_page(above: Int, below: Int) {
+  ui.row(gap: 1, () => {
+    ui.column(width: :fill, () => ui.separator())
+    if above > 0 { ui.label("↑ {above} more") }
+    if below > 0 { ui.label("↓ {below} more") }
   })
 }
 

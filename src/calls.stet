@@ -18,6 +18,7 @@ pub table Figure         | title: Str               | takes_all_eight: Bool {
   trade                  | "trade"                  | false
   half_sashay            | "half sashay"            | false
   turn_back              | "turn back"              | false
+  lead_right             | "lead right"             | false
 }
 
 // Each says where the figure starts from, and then what the dancers do.
@@ -38,6 +39,7 @@ pub table explanation(figure: Figure) -> Str {
   :trade                  => "Two in a line: walk a half circle into each other's spots, ending turned around."
   :half_sashay            => "A couple: slide sideways into each other's spots, without turning."
   :turn_back              => "Anyone: turn around on the spot."
+  :lead_right             => "Facing couples: each couple wheels a quarter to the right, and ends back to back with the other."
 }
 
 pub data Call { who: Who = :everyone, figure: Figure }

@@ -28,7 +28,7 @@ pub fn perform(floor: Floor, call: Call) -> Routine {
   // Nobody is sent to meet a dancer who isn't there. In a square they may step in first.
   claim if floor.shape is not :square and not pairs.all_have_opposites(floor, call.who) {
     if call.figure is :pass_through | :star_through | :right_and_left_through | :square_through
-        | :dosado {
+        | :dosado | :lead_right {
       fails
     }
   }
@@ -59,6 +59,7 @@ pub fn perform(floor: Floor, call: Call) -> Routine {
     :trade => routine.trade(call.who)
     :half_sashay => routine.half_sashay(call.who)
     :turn_back => routine.turn_back(call.who)
+    :lead_right => routine.lead_right(call.who)
   }
 
   routine.square_up()
@@ -81,6 +82,10 @@ fn Routine.exchange(edit self, movers: [Pair]) {
 
 fn Routine.turn_around(edit self, dancer: Dancer) {
   @floor.face(dancer, @floor.facing(dancer).opposite)
+}
+
+fn Routine.turn_right(edit self, dancer: Dancer) {
+  @floor.face(dancer, @floor.facing(dancer).right)
 }
 
 // Each pair goes half way round the point between them.

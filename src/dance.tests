@@ -55,6 +55,12 @@ test "square through" {
   expect danced(facing_lines, :ends, :square_through) fails :not_a_couple(:boy_a, :girl_b)
 }
 
+test "lead right" {
+  expect danced(home, :heads, :lead_right) == ". . . . / D> c< A> b< / d> C< a> B< / . . . ."
+  expect danced(home, :everyone, :lead_right) fails :would_collide
+  expect danced(facing_lines, :ends, :lead_right) fails :not_a_couple(:boy_a, :girl_b)
+}
+
 test "right and left through" {
   expect danced(home, :heads, :right_and_left_through)
     == ". av Av . / D> . . b< / d> . . B< / . C^ c^ ."
@@ -144,6 +150,31 @@ test "the chicken plucker, which every caller learns, comes back to the corner" 
   }
 
   expect floor == corner_box
+}
+
+// Each two who stand side by side and face the same way, with the one on the left first.
+fn side_by_side(floor: Floor) -> List<Pair> {
+  Dancer.all.filter_map(left => {
+    right = try floor.neighbor(left, floor.facing(left).right)
+    if floor.facing(right) == floor.facing(left) { (left, right) } else { none }
+  })
+}
+
+test "from every position, the calls for couples part no couple that dances them" {
+  set_time_limit(120s)
+  figures = [Figure.lead_right]
+  var seen = Set<Figure>()
+  for floor, _ in reachable_floors() {
+    for call in all_calls {
+      if not figures.has(call.figure) { continue }
+      together = side_by_side(after(floor, call) else continue)
+      parted = pairs.couples(floor, call.who).filter(couple => not together.has(couple))
+      expect parted == []
+      seen.add(call.figure)
+    }
+  }
+
+  expect seen.size == figures.size
 }
 
 test "every call from every position is danced or refused as the model says" {

@@ -14,6 +14,31 @@ fn Routine.square_through(edit self, who: Who) {
   @pass(couples)
 }
 
+// Pairs the left-hand dancer of each couple with that of the couple it faces. Like square through,
+// this needs everyone who is called to be face to face, and in a couple.
+fn left_hand_dancers(floor: Floor, who: Who) -> List<Pair> {
+  _ = pairs.facing(floor, who)
+  var found = List<Pair>()
+  for (left, right) in pairs.couples(floor, who) {
+    other_left = pairs.opposite_of(floor, who, right)
+    if Int(left) < Int(other_left) { found.push((left, other_left)) }
+  }
+
+  found
+}
+
+// The right-hand dancers turn on their spots, and their partners come round beside them.
+fn Routine.lead_right(edit self, who: Who) {
+  active = @step_in(who)
+  start = @floor
+  @exchange(left_hand_dancers(start, active))
+  for dancer in Dancer.all {
+    if active.includes(start, dancer) { @turn_right(dancer) }
+  }
+
+  @end_beat(:right)
+}
+
 // A courtesy turn needs each girl on a boy's right. The boy is first in each pair.
 fn normal_couples(floor: Floor, who: Who) -> List<Pair> {
   couples = pairs.couples(floor, who)

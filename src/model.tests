@@ -149,6 +149,11 @@ fn my_part(set: Bodies, called: [Bool], figure: Figure, me: Int) -> Body? {
       _ = try opposite(set, called, me)
       body.turn(-(try couple_side(set, called, me)))
     }
+    :lead_right => {
+      _ = try opposite(set, called, me)
+      is_on_left = (try couple_side(set, called, me)) == 1
+      (if is_on_left { body.walk(1, 1) } else { body }).turn(1)
+    }
     :right_and_left_through => {
       _ = try opposite(set, called, me)
       provided(couple_side(set, called, me) == hand, body.walk(1, hand).turn(2))
@@ -212,6 +217,9 @@ pub fn is_for_all(figure: Figure) -> Bool {
     | :bend_the_line | :trade_by
 }
 
+// Whether it's accepted just where square through is.
+pub fn is_like_square_through(figure: Figure) -> Bool { figure is :square_through | :lead_right }
+
 // Returns none if the call has to be refused.
 pub fn after(before: Bodies, call: Call) -> Bodies? {
   if is_for_all(call.figure) and call.who is not :everyone { return none }
@@ -219,8 +227,8 @@ pub fn after(before: Bodies, call: Call) -> Bodies? {
   called = everyone.map(me => is_called(before, call.who, me))
 
   var set = before
-  needs_to_meet = call.figure is :pass_through | :dosado | :star_through | :square_through
-      | :right_and_left_through
+  needs_to_meet = call.figure is :pass_through | :dosado | :star_through | :right_and_left_through
+    or is_like_square_through(call.figure)
     or (call.figure is :ladies_chain and call.who is not :everyone)
   if needs_to_meet
       and is_square(set)

@@ -72,10 +72,12 @@ fn Complaint.is_fair(self, set: Bodies, call: NamedCall) -> Bool {
 
   (me, other) = (@named.first() else 0, @named.last() else 0)
   (body, figure) = (set[me], call.name.figure())
-  must_meet = figure is :pass_through | :dosado | :star_through | :square_through
-    | :right_and_left_through | :ladies_chain
-  needs_couples = figure is :half_sashay | :square_through | :right_and_left_through | :ladies_chain
-      | :bend_the_line | :trade_by
+  must_meet = figure is :pass_through | :dosado | :star_through | :right_and_left_through
+      | :ladies_chain
+    or model.is_like_square_through(figure)
+  needs_couples = figure is :half_sashay | :right_and_left_through | :ladies_chain | :bend_the_line
+      | :trade_by
+    or model.is_like_square_through(figure)
     or call.name.title() == "partner trade"
   is_for_four_ladies = call.name.title() is "four ladies chain" | "4 ladies chain"
   is_for_two_ladies = call.name.title() is "two ladies chain" | "2 ladies chain"

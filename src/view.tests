@@ -95,6 +95,31 @@ test "every call is listed, and its whole explanation fits on the screen" {
   }
 }
 
+// The call that's marked in the list.
+fn Practice.marked(edit self) -> Text? {
+  runs = @frame().runs()[2..10].flat_map(row => row)
+  marked = try runs.first_where(run => run.style.reverse and not run.text.starts_with("["))
+  copy marked.text.trim()
+}
+
+test "the arrows mark each call in the list in its turn, and the floor keeps its size" {
+  var practice = Practice.new()
+  (key, figures) = each((down, copy Figure.all[..]), (up, Figure.all.reversed()))
+  for figure in figures + figures {
+    lines = practice.press(key).lines().map(line => copy line)
+    expect practice.marked() == figure.title
+    expect lines[1].starts_with("╭ Home {"─".repeat(28)}╮") and lines[16].starts_with("╰")
+    expect practice.picture() == diagrams.home
+  }
+}
+
+test "the list turns to the call that's being typed, and says how many more there are" {
+  var practice = Practice.new()
+  expect practice.press("").contains("↓ {Figure.all.size - 16} more")
+  expect practice.press("heads le").contains("↑ 16 more") and practice.marked() == "lead right"
+  expect practice.press(escape).contains("circle left") and practice.marked() is none
+}
+
 test "the explanation says who is ready" {
   var practice = Practice.new()
   expect practice.press("star").contains("Ready: heads, sides ")
