@@ -18,6 +18,8 @@ pub table Figure         | title: Str               | takes_all_eight: Bool {
   trade                  | "trade"                  | false
   half_sashay            | "half sashay"            | false
   turn_back              | "turn back"              | false
+  square_through_2       | "square through 2"       | false
+  square_through_3       | "square through 3"       | false
   lead_right             | "lead right"             | false
 }
 
@@ -39,6 +41,8 @@ pub table explanation(figure: Figure) -> Str {
   :trade                  => "Two in a line: walk a half circle into each other's spots, ending turned around."
   :half_sashay            => "A couple: slide sideways into each other's spots, without turning."
   :turn_back              => "Anyone: turn around on the spot."
+  :square_through_2       => "Facing couples: pass, turn to your partner, and pass again. Don't turn after that. From a square, call heads or sides."
+  :square_through_3       => "Facing couples: pass three times round the box, turning in between but not after the last. From a square, call heads or sides."
   :lead_right             => "Facing couples: each couple wheels a quarter to the right, and ends back to back with the other."
 }
 

@@ -28,7 +28,7 @@ pub fn perform(floor: Floor, call: Call) -> Routine {
   // Nobody is sent to meet a dancer who isn't there. In a square they may step in first.
   claim if floor.shape is not :square and not pairs.all_have_opposites(floor, call.who) {
     if call.figure is :pass_through | :star_through | :right_and_left_through | :square_through
-        | :dosado | :lead_right {
+        | :dosado | :square_through_2 | :square_through_3 | :lead_right {
       fails
     }
   }
@@ -51,7 +51,7 @@ pub fn perform(floor: Floor, call: Call) -> Routine {
     :pass_through => routine.pass_through(call.who)
     :dosado => routine.dosado(call.who)
     :star_through => routine.star_through(call.who)
-    :square_through => routine.square_through(call.who)
+    :square_through => routine.square_through(call.who, hands: 4)
     :right_and_left_through => routine.right_and_left_through(call.who)
     :ladies_chain => routine.ladies_chain(call.who)
     :bend_the_line => routine.bend_the_line()
@@ -59,6 +59,8 @@ pub fn perform(floor: Floor, call: Call) -> Routine {
     :trade => routine.trade(call.who)
     :half_sashay => routine.half_sashay(call.who)
     :turn_back => routine.turn_back(call.who)
+    :square_through_2 => routine.square_through(call.who, hands: 2)
+    :square_through_3 => routine.square_through(call.who, hands: 3)
     :lead_right => routine.lead_right(call.who)
   }
 

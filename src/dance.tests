@@ -55,6 +55,11 @@ test "square through" {
   expect danced(facing_lines, :ends, :square_through) fails :not_a_couple(:boy_a, :girl_b)
 }
 
+test "square through 2 and 3 stop without turning" {
+  expect danced(home, :heads, :square_through_2) == ". . . . / D> a< A> b< / d> C< c> B< / . . . ."
+  expect danced(home, :heads, :square_through_3) == ". C^ c^ . / D> . . b< / d> . . B< / . av Av ."
+}
+
 test "lead right" {
   expect danced(home, :heads, :lead_right) == ". . . . / D> c< A> b< / d> C< a> B< / . . . ."
   expect danced(home, :everyone, :lead_right) fails :would_collide

@@ -1,15 +1,21 @@
 // The figures that couples dance with other couples.
 part of dance
 
-fn Routine.square_through(edit self, who: Who) {
+type Hands = Int where 2 <= it <= 4
+
+fn Routine.square_through(edit self, who: Who, hands: Hands) {
   active = @step_in(who)
   opposites = pairs.facing(@floor, active)
   couples = pairs.couples(@floor, active)
   @pass(opposites)
   @face_each_other(couples)
   @pass(couples)
+  if hands == 2 { return }
+
   @face_each_other(opposites)
   @pass(opposites)
+  if hands == 3 { return }
+
   @face_each_other(couples)
   @pass(couples)
 }

@@ -149,6 +149,16 @@ fn my_part(set: Bodies, called: [Bool], figure: Figure, me: Int) -> Body? {
       _ = try opposite(set, called, me)
       body.turn(-(try couple_side(set, called, me)))
     }
+    :square_through_2 => {
+      _ = try opposite(set, called, me)
+      side = try couple_side(set, called, me)
+      body.walk(1).turn(side).walk(1)
+    }
+    :square_through_3 => {
+      _ = try opposite(set, called, me)
+      side = try couple_side(set, called, me)
+      body.walk(1).turn(side).walk(1).turn(side).walk(1)
+    }
     :lead_right => {
       _ = try opposite(set, called, me)
       is_on_left = (try couple_side(set, called, me)) == 1
@@ -218,7 +228,9 @@ pub fn is_for_all(figure: Figure) -> Bool {
 }
 
 // Whether it's accepted just where square through is.
-pub fn is_like_square_through(figure: Figure) -> Bool { figure is :square_through | :lead_right }
+pub fn is_like_square_through(figure: Figure) -> Bool {
+  figure is :square_through | :square_through_2 | :square_through_3 | :lead_right
+}
 
 // Returns none if the call has to be refused.
 pub fn after(before: Bodies, call: Call) -> Bodies? {

@@ -24,6 +24,8 @@ const other_spellings: List<(Name, Text)> = [
   (:plain(:square_through), "square through 4"),
   (:plain(:square_through), "square through four"),
   (:plain(:turn_back), "u turn back"),
+  (:plain(:square_through_2), "square through two"),
+  (:plain(:square_through_3), "square through three"),
   (:strict(:four_ladies), "four girls chain"),
   (:strict(:four_ladies_by_digit), "4 girls chain"),
   (:strict(:two_ladies), "two girls chain"),
@@ -59,6 +61,11 @@ fn names_fitting(words: [Text]) -> List<Name> {
   if all_names.first_where(name => name.title() == typed) is some(name) { return [name] }
 
   all_names.filter(name => {
+    // Square through is four hands, unless a third word gives another number.
+    if name is :plain(:square_through_2 | :square_through_3) and words.size is 1..=2 {
+      return false
+    }
+
     is_start_of(words, name.title())
       or other_spellings.any(((named, spelling)) => named == name and is_start_of(words, spelling))
   })

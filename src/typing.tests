@@ -53,11 +53,35 @@ test "words can be cut short" {
   expect parse("trade b").words() == "trade by"
 }
 
+test "square through is four hands however it's shortened, unless it has another number" {
+  start = each("square through", "square thru", "sq t", "squ thr", "square-thru")
+  (number, name) = each(
+    ("", "square through"),
+    ("4", "square through"),
+    ("f", "square through"),
+    ("four", "square through"),
+    ("2", "square through 2"),
+    ("tw", "square through 2"),
+    ("two", "square through 2"),
+    ("3", "square through 3"),
+    ("th", "square through 3"),
+    ("three", "square through 3"),
+  )
+
+  line = "sides {start} {number}"
+  expect parse(line).words() == "sides {name}" and likeliest(line)?.words() == "sides {name}"
+}
+
+test "square through takes no other number, and doesn't guess between two and three" {
+  expect parse("sq thru {each("0", "1", "5", "22", "34", "3 4", "one", "five")}") fails :unknown
+  expect parse("sq thru t") fails :ambiguous([:plain(:square_through_2), :plain(:square_through_3)])
+}
+
 test "nothing is guessed" {
   expect parse("circle") fails :ambiguous([:plain(:circle_left), :plain(:circle_right)])
   expect parse(each("heads", "-")) fails :no_figure
   expect parse(
-    each("swing thru", "square thru 3", "circle left half", "heads sides trade", "é")
+    each("swing thru", "square thru 5", "circle left half", "heads sides trade", "é")
   ) fails :unknown
 }
 
@@ -95,7 +119,15 @@ test "a call that's cut short is never taken for another" {
       line = "{call.who.name} {typed}"
       expect (line, likeliest(line)?.who else call.who) == (line, call.who)
       understood = parse(line) catch :ambiguous(_) | :no_figure { continue }
-      expect (line, understood) == (line, call)
+
+      // Cut short of its number, a square through is the usual four hands.
+      name = if title.starts_with("square through ") {
+        Name.plain(:square_through)
+      } else {
+        call.name
+      }
+
+      expect (line, understood) == (line, NamedCall { ..call, name })
     }
   }
 }

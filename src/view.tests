@@ -202,8 +202,10 @@ test "a first hint gives away only one call, at each new position and in each ne
 
 test "a digit inside a call doesn't begin a new round" {
   var practice = Practice.new()
-  expect practice.press("trade\rsquare thru 3\r").contains("The dancers don't know that one.")
+  expect practice.press("trade\rsquare thru 1\r").contains("The dancers don't know that one.")
   expect practice.app.sequence.calls.size == 1
+  _ = practice.press(escape)
+  expect practice.press("trade\rheads square thru 3\r").contains("3. heads square through 3")
 }
 
 test "typing a round's number keeps the round, until Enter begins the next" {
