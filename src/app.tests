@@ -20,7 +20,7 @@ const spellings: List<(Text, Text)> = [
   ("girls chain", "ladies chain"),
   ("four ladies chain", "four ladies chain"),
   ("four girls chain", "four ladies chain"),
-  ("f", "four ladies chain"),
+  ("fo", "four ladies chain"),
   ("4 ladies chain", "4 ladies chain"),
   ("4 girls chain", "4 ladies chain"),
   ("two ladies chain", "two ladies chain"),

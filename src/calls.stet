@@ -20,6 +20,7 @@ pub table Figure         | title: Str               | takes_all_eight: Bool {
   turn_back              | "turn back"              | false
   square_through_2       | "square through 2"       | false
   square_through_3       | "square through 3"       | false
+  flutter_wheel          | "flutter wheel"          | false
   lead_right             | "lead right"             | false
 }
 
@@ -43,6 +44,7 @@ pub table explanation(figure: Figure) -> Str {
   :turn_back              => "Anyone: turn around on the spot."
   :square_through_2       => "Facing couples: pass, turn to your partner, and pass again. Don't turn after that. From a square, call heads or sides."
   :square_through_3       => "Facing couples: pass three times round the box, turning in between but not after the last. From a square, call heads or sides."
+  :flutter_wheel          => "Facing couples: the right-hand dancers turn by the right arm, and bring the left-hand ones across. Those two change spots."
   :lead_right             => "Facing couples: each couple wheels a quarter to the right, and ends back to back with the other."
 }
 

@@ -7,10 +7,11 @@ import ./grid { Direction }
 import ./pairs { Pair, Who }
 import ./refusal { Refusal }
 
-part figures_for_two, figures_for_couples, figures_for_eight
+part figures_for_two, figures_for_couples, figures_for_eight, detours
 
-// Which way dancers swerve from the straight path, to get round each other.
-pub type Swerve = straight | left | right
+// Which way dancers swerve from the straight path, to get round each other. A detour's leg goes
+// from one waypoint to the next, where none stands for the dancer's own spot.
+pub type Swerve = straight | left | right | detour(from: Waypoint?, to: Waypoint?)
 
 // One movement within a call, and where it leaves the dancers. Each dancer has a swerve.
 pub data Beat { floor: Floor, swerves: [Swerve; 8] }
@@ -28,7 +29,7 @@ pub fn perform(floor: Floor, call: Call) -> Routine {
   // Nobody is sent to meet a dancer who isn't there. In a square they may step in first.
   claim if floor.shape is not :square and not pairs.all_have_opposites(floor, call.who) {
     if call.figure is :pass_through | :star_through | :right_and_left_through | :square_through
-        | :dosado | :square_through_2 | :square_through_3 | :lead_right {
+        | :dosado | :square_through_2 | :square_through_3 | :flutter_wheel | :lead_right {
       fails
     }
   }
@@ -61,6 +62,7 @@ pub fn perform(floor: Floor, call: Call) -> Routine {
     :turn_back => routine.turn_back(call.who)
     :square_through_2 => routine.square_through(call.who, hands: 2)
     :square_through_3 => routine.square_through(call.who, hands: 3)
+    :flutter_wheel => routine.flutter_wheel(call.who)
     :lead_right => routine.lead_right(call.who)
   }
 

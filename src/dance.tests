@@ -60,6 +60,12 @@ test "square through 2 and 3 stop without turning" {
   expect danced(home, :heads, :square_through_3) == ". C^ c^ . / D> . . b< / d> . . B< / . av Av ."
 }
 
+test "flutter wheel changes the left-hand dancers, whatever their sex" {
+  expect danced(home, :heads, :flutter_wheel) == ". cv Av . / D> . . b< / d> . . B< / . C^ a^ ."
+  sashayed = danced(home, :heads, :half_sashay)
+  expect danced(sashayed, :heads, :flutter_wheel) == ". Cv av . / D> . . b< / d> . . B< / . c^ A^ ."
+}
+
 test "lead right" {
   expect danced(home, :heads, :lead_right) == ". . . . / D> c< A> b< / d> C< a> B< / . . . ."
   expect danced(home, :everyone, :lead_right) fails :would_collide

@@ -33,6 +33,17 @@ fn left_hand_dancers(floor: Floor, who: Who) -> List<Pair> {
   found
 }
 
+fn Routine.flutter_wheel(edit self, who: Who) {
+  active = @step_in(who)
+  start = @floor
+  @wheel(left_hand_dancers(start, active))
+  ended = @floor
+  @end_detour(start, dancer => {
+    if not active.includes(start, dancer) { return [] }
+    if ended.place(dancer) == start.place(dancer) { flutter_leader } else { flutter_follower }
+  })
+}
+
 // The right-hand dancers turn on their spots, and their partners come round beside them.
 fn Routine.lead_right(edit self, who: Who) {
   active = @step_in(who)

@@ -159,6 +159,11 @@ fn my_part(set: Bodies, called: [Bool], figure: Figure, me: Int) -> Body? {
       side = try couple_side(set, called, me)
       body.walk(1).turn(side).walk(1).turn(side).walk(1)
     }
+    :flutter_wheel => {
+      _ = try opposite(set, called, me)
+      is_on_left = (try couple_side(set, called, me)) == 1
+      if is_on_left { body.walk(1, 1).turn(2) } else { body }
+    }
     :lead_right => {
       _ = try opposite(set, called, me)
       is_on_left = (try couple_side(set, called, me)) == 1
@@ -229,7 +234,7 @@ pub fn is_for_all(figure: Figure) -> Bool {
 
 // Whether it's accepted just where square through is.
 pub fn is_like_square_through(figure: Figure) -> Bool {
-  figure is :square_through | :square_through_2 | :square_through_3 | :lead_right
+  figure is :square_through | :square_through_2 | :square_through_3 | :flutter_wheel | :lead_right
 }
 
 // Returns none if the call has to be refused.

@@ -1,5 +1,5 @@
 // Plays a call's beats. This only affects the picture: the call itself has already been danced.
-import ./dance { Beat }
+import ./dance { Beat, Waypoint }
 import ./dancers { Dancer }
 import ./floor { Floor }
 import ./grid { Direction }
@@ -57,6 +57,8 @@ pub fn Motion.pose(self, dancer: Dancer) -> Pose {
     :straight => 0.0
     :left => arc
     :right => -arc
+    :detour(last, next) =>
+      return between(pose_at(@floor, dancer, last), pose_at(beat.floor, dancer, next), done)
   }
 
   facing = @floor.facing(dancer)
@@ -65,6 +67,27 @@ pub fn Motion.pose(self, dancer: Dancer) -> Pose {
     column: F64(from.column) + done * F64(east) + leftward * F64(south.sign()),
     row: F64(from.row) + done * F64(south) - leftward * F64(east.sign()),
     facing: turning(facing, beat.floor.facing(dancer), turns_left, done),
+  }
+}
+
+// A dancer at a waypoint, or with none, on their own spot.
+fn pose_at(floor: Floor, dancer: Dancer, waypoint: Waypoint?) -> Pose {
+  point = waypoint else Waypoint { forward: 0, right: 0, turns: 0 }
+  (spot, ahead) = (floor.spot(dancer), floor.facing(dancer))
+  east = point.forward * ahead.columns + point.right * ahead.right.columns
+  south = point.forward * ahead.rows + point.right * ahead.right.rows
+  Pose {
+    column: F64(spot.column) + F64(east) / 4.0,
+    row: F64(spot.row) + F64(south) / 4.0,
+    facing: Direction.all[(Int(ahead) + point.turns).floor_mod(4)],
+  }
+}
+
+fn between(from: Pose, to: Pose, done: F64) -> Pose {
+  Pose {
+    column: from.column + done * (to.column - from.column),
+    row: from.row + done * (to.row - from.row),
+    facing: turning(from.facing, to.facing, turns_left: false, done: done),
   }
 }
 

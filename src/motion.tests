@@ -34,6 +34,9 @@ fn turns_rightly(figure: Figure, start: Floor, dancer: Dancer, other: Dancer, po
       start.spot(dancer).distance_to(start.spot(other), pose.facing) > 0
         and goes_forward != gives_way
     }
+
+    // A flutter wheel goes round clockwise.
+    :flutter_wheel => pose.facing == facing.right and goes_forward
     else => panic("how do dancers go round each other in {figure.title}?")
   }
 }
@@ -73,4 +76,40 @@ test "in every call from every position, dancers go round each other rightly, an
   }
 
   expect wrong.values() == []
+}
+
+// Everyone's poses, as the call begins and after each tick.
+fn filmed(floor: Floor, beats: [Beat]) -> List<List<Pose>> {
+  var playing = Motion.new(floor, beats), film = List<List<Pose>>()
+  loop {
+    film.push(Dancer.all.map(dancer => playing.pose(dancer)))
+    if playing.is_still() { return film }
+    playing.tick()
+  }
+}
+
+fn is_small_step(from: Pose, to: Pose) -> Bool {
+  max((from.column - to.column).abs(), (from.row - to.row).abs()) <= 0.25
+    and to.facing != from.facing.opposite
+}
+
+test "on a detour from any position, nobody jumps or spins, or walks through another dancer" {
+  set_time_limit(120s)
+  var seen = Set<Figure>()
+  for floor, _ in reachable_floors() {
+    for call in all_calls {
+      routine = dance.perform(floor, call) catch _ { continue }
+      if not routine.beats.any(beat => beat.swerves[0] is :detour(_, _)) { continue }
+      seen.add(call.figure)
+      film = filmed(floor, routine.beats)
+      for tick in 1..film.size {
+        for at, pose in film[tick] {
+          expect is_small_step(film[tick - 1][at], pose)
+          expect film[tick][..at].all(earlier => are_apart(earlier, pose))
+        }
+      }
+    }
+  }
+
+  expect seen == Set.of([Figure.flutter_wheel])
 }

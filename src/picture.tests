@@ -134,6 +134,25 @@ test "the boy backs up in a courtesy turn, and turns left" {
   expect turning.pose(:boy_a).facing == :west
 }
 
+// Where a dancer is after that many beats of a call for everyone.
+fn after_beats(from: Str, figure: calls.Figure, beats: Int, dancer: Dancer) -> Pose {
+  after_ticks(floor_of(from), Call { figure }, beats * ticks_per_beat).pose(dancer)
+}
+
+test "in a flutter wheel, a girl turns the other by the right arm, and brings her boy back" {
+  (beats, dancer, column, row, facing) = each(
+    (1, Dancer.girl_a, 0.25, 1.5, Direction.north),
+    (1, Dancer.girl_d, 0.75, 1.5, Direction.south),
+    (1, Dancer.boy_d, 1.0, 1.0, Direction.south),
+    (3, Dancer.girl_a, 0.75, 1.5, Direction.south),
+    (3, Dancer.boy_d, 1.25, 1.5, Direction.south),
+    (4, Dancer.girl_a, 0.5, 1.75, Direction.west),
+    (4, Dancer.boy_d, 0.5, 2.25, Direction.west),
+  )
+
+  expect after_beats(facing_lines, :flutter_wheel, beats, dancer) == Pose { column, row, facing }
+}
+
 fn half_way_through_trade(from: Str, dancer: Dancer) -> Pose {
   after_ticks(floor_of(from), Call { figure: :trade }, ticks_per_beat / 2).pose(dancer)
 }

@@ -26,6 +26,7 @@ const other_spellings: List<(Name, Text)> = [
   (:plain(:turn_back), "u turn back"),
   (:plain(:square_through_2), "square through two"),
   (:plain(:square_through_3), "square through three"),
+  (:plain(:flutter_wheel), "flutterwheel"),
   (:strict(:four_ladies), "four girls chain"),
   (:strict(:four_ladies_by_digit), "4 girls chain"),
   (:strict(:two_ladies), "two girls chain"),

@@ -40,6 +40,7 @@ test "every other name for a figure calls the right one" {
   expect parse("grand right and left").words() == "right and left grand"
   expect parse("promenade home").words() == "promenade"
   expect parse(each("do sa do", "do si do", "dosido")).words() == "dosado"
+  expect parse(each("flutterwheel", "flutterw", "fl w")).words() == "flutter wheel"
   expect parse("square through four").words() == "square through"
   expect parse(each("girls chain", "Girls  ch")).words() == "ladies chain"
   expect parse("side girls chain").words() == "sides ladies chain"
@@ -134,7 +135,7 @@ test "a call that's cut short is never taken for another" {
 
 test "a short form of a strict name is read and finished as that name" {
   (typed, name) = each(
-    ("f", "four ladies chain"),
+    ("fo", "four ladies chain"),
     ("four g", "four ladies chain"),
     ("all 4", "4 ladies chain"),
     ("4 girls", "4 ladies chain"),
@@ -152,6 +153,7 @@ test "a short form of a strict name is read and finished as that name" {
 test "a short form that fits several names is finished as a plain one, and never danced" {
   expect likeliest("t")?.words() == "trade by"
   expect likeliest("p t")?.words() == "pass through"
+  expect parse("f") fails :ambiguous([:plain(:flutter_wheel), :strict(:four_ladies)])
   expect parse("p t") fails :ambiguous([:plain(:pass_through), :strict(:partner_trade)])
   expect parse("t") fails :ambiguous([
     :plain(:trade_by),

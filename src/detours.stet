@@ -1,0 +1,38 @@
+// Paths that leave the grid's spots, for the figures in which couples wheel. They're only for the
+// picture, and don't decide where anyone ends.
+part of dance
+
+import arrays
+
+// A point on a dancer's way. It's measured from the spot that they left and the way that they faced
+// there, in quarters of a spot, and in quarter turns to the right.
+pub data Waypoint { forward: i8, right: i8, turns: i8 }
+
+// Shows the move that has been made since `start`, with a beat to each waypoint and one to finish.
+// Those who move have the same number of waypoints.
+fn Routine.end_detour(edit self, start: Floor, path_of: fn(Dancer) -> List<Waypoint>) {
+  paths = arrays.map(Dancer.all, dancer => path_of(dancer))
+  stops = paths.map(path => path.size).max() else 0
+  for leg in 0..=stops {
+    @beats.push(Beat {
+      floor: if leg < stops { start } else { @floor },
+      swerves: arrays.map(paths, path => Swerve.detour(path.get(leg - 1), path.get(leg))),
+    })
+  }
+}
+
+// In a flutter wheel, the right-hand dancers turn by the right arm in the middle of their box.
+const flutter_leader: List<Waypoint> = [
+  Waypoint { forward: 2, right: -3, turns: 0 },
+  Waypoint { forward: 3, right: -2, turns: 1 },
+  Waypoint { forward: 2, right: -1, turns: 2 },
+  Waypoint { forward: 1, right: -2, turns: 3 },
+]
+
+// The others wait until the leader from the other couple comes by, and go round on the outside.
+const flutter_follower: List<Waypoint> = [
+  Waypoint { forward: 0, right: 0, turns: 0 },
+  Waypoint { forward: 0, right: 0, turns: 0 },
+  Waypoint { forward: 2, right: -1, turns: 0 },
+  Waypoint { forward: 5, right: 2, turns: 1 },
+]
