@@ -22,6 +22,7 @@ pub table Figure         | title: Str               | takes_all_eight: Bool {
   square_through_3       | "square through 3"       | false
   flutter_wheel          | "flutter wheel"          | false
   lead_right             | "lead right"             | false
+  run                    | "run"                    | false
 }
 
 // Each says where the figure starts from, and then what the dancers do.
@@ -46,6 +47,7 @@ pub table explanation(figure: Figure) -> Str {
   :square_through_3       => "Facing couples: pass three times round the box, turning in between but not after the last. From a square, call heads or sides."
   :flutter_wheel          => "Facing couples: the right-hand dancers turn by the right arm, and bring the left-hand ones across. Those two change spots."
   :lead_right             => "Facing couples: each couple wheels a quarter to the right, and ends back to back with the other."
+  :run                    => "Call one of each two who would trade, as in boys run. They change spots, and only the one who was called turns around."
 }
 
 pub data Call { who: Who = :everyone, figure: Figure }

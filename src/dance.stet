@@ -64,6 +64,7 @@ pub fn perform(floor: Floor, call: Call) -> Routine {
     :square_through_3 => routine.square_through(call.who, hands: 3)
     :flutter_wheel => routine.flutter_wheel(call.who)
     :lead_right => routine.lead_right(call.who)
+    :run => routine.run(call.who)
   }
 
   routine.square_up()

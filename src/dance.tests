@@ -41,6 +41,14 @@ test "trade" {
   expect danced(home, each(:centers, :ends), :trade) fails :no_centers
 }
 
+test "run" {
+  expect danced(home, :boys, :run) == ". C^ cv . / d> . . B> / D< . . b< / . a^ Av ."
+  expect danced(waves, :centers, :run) == ". . . . / D^ d^ Cv cv / a^ A^ bv Bv / . . . ."
+  expect danced(home, each(:everyone, :heads), :run) fails :not_one_runner(:boy_a, :girl_a)
+  expect danced(home, :sides, :run) fails :not_one_runner(:girl_b, :boy_b)
+  expect danced(facing_partners, :boys, :run) fails :no_pairs_to_run
+}
+
 test "half sashay" {
   expect danced(home, :heads, :half_sashay) == ". Cv cv . / D> . . b< / d> . . B< / . a^ A^ ."
   expect danced(waves, :everyone, :half_sashay) fails :not_a_couple(:boy_a, :girl_a)

@@ -49,6 +49,32 @@ fn Routine.trade(edit self, who: Who) {
   @beats.push(Beat { floor: @floor, swerves })
 }
 
+// Pairs the dancers as if everyone traded. The one who was called is first in each pair.
+fn runners(floor: Floor, who: Who) -> List<Pair> {
+  traders = pairs.in_line(floor, :everyone) catch _ { fail Refusal.no_pairs_to_run }
+  called = traders.map(((one, other)) => [one, other].count(dancer => who.includes(floor, dancer)))
+
+  // The caller is told of two that she called, rather than two that she didn't.
+  if (called.find(2) else called.find(0)) is some(at) {
+    fail Refusal.not_one_runner(traders[at].0, traders[at].1)
+  }
+
+  traders.map(((one, other)) => if who.includes(floor, one) { (one, other) } else { (other, one) })
+}
+
+// Each runner walks forward round the other, who slides sideways.
+fn Routine.run(edit self, who: Who) {
+  movers = runners(@floor, who)
+  var swerves = [Swerve.straight; 8]
+  for (runner, other) in movers {
+    swerves[Int(runner)] = if is_on_left(@floor, other, runner) { :right } else { :left }
+    @turn_around(runner)
+  }
+
+  @exchange(movers)
+  @beats.push(Beat { floor: @floor, swerves })
+}
+
 fn is_on_left(floor: Floor, other: Dancer, dancer: Dancer) -> Bool {
   floor.spot(dancer).distance_to(floor.spot(other), floor.facing(dancer).left) > 0
 }

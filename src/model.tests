@@ -124,6 +124,12 @@ fn partner_offset(set: Bodies, called: [Bool], me: Int) -> Int? {
   line[(try line.find(0)) ^ 1]
 }
 
+// Whose spot I'd take, if everyone traded.
+pub fn trading_partner(set: Bodies, me: Int) -> Int? {
+  there = set[me].walk(0, try partner_offset(set, [true; 8], me))
+  set.find_where(other => other.is_at(there))
+}
+
 // 1 if I'm the left half of a couple, and -1 if I'm the right half.
 fn couple_side(set: Bodies, called: [Bool], me: Int) -> Int? {
   side = try partner_offset(set, called, me)
@@ -168,6 +174,11 @@ fn my_part(set: Bodies, called: [Bool], figure: Figure, me: Int) -> Body? {
       _ = try opposite(set, called, me)
       is_on_left = (try couple_side(set, called, me)) == 1
       (if is_on_left { body.walk(1, 1) } else { body }).turn(1)
+    }
+    :run => {
+      other = try trading_partner(set, me)
+      slid = Body { ..body, x: set[other].x, y: set[other].y }
+      provided(called[me] != called[other], if called[me] { slid.turn(2) } else { slid })
     }
     :right_and_left_through => {
       _ = try opposite(set, called, me)
@@ -256,7 +267,7 @@ pub fn after(before: Bodies, call: Call) -> Bodies? {
 
   var ended = set
   for me in everyone {
-    if called[me] { ended[me] = try my_part(set, called, call.figure, me) }
+    if called[me] or call.figure is :run { ended[me] = try my_part(set, called, call.figure, me) }
   }
 
   // Centers with an empty wall before or behind them go to it, if the ends have the other two

@@ -2,6 +2,7 @@ import ./calls { Call, all_calls }
 import ./dance
 import ./diagrams { corner_box, facing_lines, floor_of, home, sketch, sketch_of_picture, waves }
 import ./motion { ticks_per_beat }
+import ./pairs
 
 fn drawn(motion: Motion, size: (Int, Int) = (34, 14)) -> List<Text> {
   var frame = Frame.new(size)
@@ -166,6 +167,17 @@ test "a dancer who trades by the left hand walks forward, and turns left" {
   left_hand_waves = ". . . . / dv D^ cv C^ / Av a^ Bv b^ / . . . ."
   expect half_way_through_trade(left_hand_waves, :girl_a)
     == Pose { column: 0.5, row: 1.75, facing: :west }
+}
+
+test "a runner walks forward round the other, who slides over without turning" {
+  (who, runner, other, facing) = each(
+    (pairs.Who.boys, Dancer.boy_a, Dancer.girl_a, Direction.east),
+    (pairs.Who.girls, Dancer.girl_a, Dancer.boy_a, Direction.west),
+  )
+
+  half_way = after_ticks(floor_of(facing_lines), Call { who, figure: :run }, ticks_per_beat / 2)
+  expect half_way.pose(runner) == Pose { column: 0.5, row: 1.75, facing }
+  expect half_way.pose(other) == Pose { column: 0.5, row: 2.0, facing: :north }
 }
 
 test "a girl turns left in a ladies chain" {

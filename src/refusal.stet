@@ -22,6 +22,8 @@ pub type Refusal =
   | not_facing_round(Dancer)
   | not_with_partner(Dancer, Dancer)
   | out_of_order
+  | no_pairs_to_run
+  | not_one_runner(Dancer, Dancer)
 
 pub fn Refusal.reason(self) -> Text {
   claim not result.is_empty()
@@ -52,5 +54,9 @@ pub fn Refusal.reason(self) -> Text {
     :not_facing_round(dancer) => "Boys must face counterclockwise and girls clockwise, as after allemande left. {dancer.badge()} doesn't."
     :not_with_partner(boy, girl) => "{boy.badge()} needs his own partner {girl.badge()} at his wall, on the side where she stands at home."
     :out_of_order => "The couples are out of order. They must run A, B, C, D counterclockwise."
+    :no_pairs_to_run =>
+      "Run pairs off all eight as a trade does, but some have nobody in line with them."
+    :not_one_runner(one, other) =>
+      "Call exactly one of each pair. {one.badge()} and {other.badge()} are a pair."
   }
 }

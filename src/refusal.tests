@@ -28,6 +28,8 @@ table Sentence    | words: Str {
   wrong_way_round | "Boys must face counterclockwise and girls clockwise, as after allemande left. * doesn't."
   without_partner | "* needs his own partner * at his wall, on the side where she stands at home."
   out_of_order    | "The couples are out of order. They must run A, B, C, D counterclockwise."
+  no_pairs        | "Run pairs off all eight as a trade does, but some have nobody in line with them."
+  two_runners     | "Call exactly one of each pair. * and * are a pair."
 }
 
 // `named` has the model's numbers for the dancers, in the order that the words name them.
@@ -139,6 +141,8 @@ fn Complaint.is_fair(self, set: Bodies, call: NamedCall) -> Bool {
       and not set[other].is_at(at_wall(eighth(set, me)).walk(0, 1))
     :out_of_order => figure is :promenade
       and everyone.any(one => eighth(set, one) / 2 != (eighth(set, 0) / 2 + one / 2) % 4)
+    :no_pairs => figure is :run and everyone.any(one => line_of(set, one).size == 1)
+    :two_runners => figure is :run and model.trading_partner(set, me) == other
   }
 }
 
