@@ -22,6 +22,9 @@ pub table Figure         | title: Str               | takes_all_eight: Bool {
   square_through_3       | "square through 3"       | false
   flutter_wheel          | "flutter wheel"          | false
   lead_right             | "lead right"             | false
+  circle_to_a_line       | "circle to a line"       | true
+  veer_left              | "veer left"              | true
+  dive_through           | "dive through"           | true
   run                    | "run"                    | false
 }
 
@@ -47,6 +50,9 @@ pub table explanation(figure: Figure) -> Str {
   :square_through_3       => "Facing couples: pass three times round the box, turning in between but not after the last. From a square, call heads or sides."
   :flutter_wheel          => "Facing couples: the right-hand dancers turn by the right arm, and bring the left-hand ones across. Those two change spots."
   :lead_right             => "Facing couples: each couple wheels a quarter to the right, and ends back to back with the other."
+  :circle_to_a_line       => "Eight chain through position: each four circle left, and open into a line that faces in, with the inside couple on the left."
+  :veer_left              => "Eight chain through position: each couple slides left and forward, into a two-faced line with the couple that it faced."
+  :dive_through           => "Eight chain through position, a boy and a girl in each inside couple: the outsides duck into the center, and the insides go out and trade."
   :run                    => "Call one of each two who would trade, as in boys run. They change spots, and only the one who was called turns around."
 }
 

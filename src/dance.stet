@@ -1,13 +1,15 @@
 // What each call does to the floor, beat by beat.
 import ./calls { Call }
 import ./dancers { Dancer, partners }
-import ./floor { Floor, Shift, inward_from, shifted }
-import ./formations { faces_in, faces_lengthwise, faces_middle, faces_out, is_in_lines }
+import ./floor { Floor, Place, Shift, inward_from, shifted }
+import ./formations {
+  faces_in, faces_lengthwise, faces_middle, faces_out, is_in_eight_chain, is_in_lines,
+}
 import ./grid { Direction }
 import ./pairs { Pair, Who }
 import ./refusal { Refusal }
 
-part figures_for_two, figures_for_couples, figures_for_eight, detours
+part figures_for_two, figures_for_couples, figures_for_boxes, figures_for_eight, detours
 
 // Which way dancers swerve from the straight path, to get round each other. A detour's leg goes
 // from one waypoint to the next, where none stands for the dancer's own spot.
@@ -64,6 +66,9 @@ pub fn perform(floor: Floor, call: Call) -> Routine {
     :square_through_3 => routine.square_through(call.who, hands: 3)
     :flutter_wheel => routine.flutter_wheel(call.who)
     :lead_right => routine.lead_right(call.who)
+    :circle_to_a_line => routine.circle_to_a_line()
+    :veer_left => routine.veer_left()
+    :dive_through => routine.dive_through()
     :run => routine.run(call.who)
   }
 
@@ -110,6 +115,11 @@ fn Routine.face_each_other(edit self, movers: [Pair]) {
   }
 
   @end_beat(:straight)
+}
+
+// Makes a wide floor tall, or a tall one wide.
+fn Routine.reshape_crosswise(edit self) {
+  @floor.reshape(if @floor.shape is :wide { :tall } else { :wide })
 }
 
 // If the called dancers face across the square, they step into the middle. Returns who is dancing,

@@ -2,7 +2,8 @@ import ./calls { Figure, all_calls }
 import ./model
 import ./reachable { reachable_floors }
 import ./diagrams {
-  bodies, corner_box, facing_lines, floor_of, home, lines_facing_out, sketch, waves,
+  bodies, corner_box, facing_lines, floor_of, home, lines_facing_out, sketch, two_faced_lines,
+  waves,
 }
 
 fn danced(from: Str, who: Who, figure: Figure) -> Text {
@@ -104,6 +105,34 @@ test "bend the line, from lines that face in and out" {
   expect danced(facing_lines, :heads, :bend_the_line) fails :takes_all_eight
 }
 
+test "circle to a line, with the inside couple on the left" {
+  led_right = danced(home, :heads, :lead_right)
+  expect danced(led_right, :everyone, :circle_to_a_line)
+    == ". C> b< . / . c> B< . / . D> a< . / . d> A< ."
+}
+
+test "veer left" {
+  box = danced(corner_box, :everyone, :right_and_left_through)
+  expect danced(box, :everyone, :veer_left) == two_faced_lines
+}
+
+test "dive through, under an arch of a boy and a girl" {
+  box = danced(corner_box, :everyone, :right_and_left_through)
+  expect danced(box, :everyone, :dive_through) == ". . . . / D> A> a< b< / d> c> C< B< / . . . ."
+  expect danced(danced(box, :everyone, :half_sashay), :everyone, :dive_through)
+    == ". . . . / d> c> C< B< / D> A> a< b< / . . . ."
+  two_girls_inside = ". Bv Av . / . b^ c^ . / . av dv . / . C^ D^ ."
+  expect danced(two_girls_inside, :everyone, :dive_through) fails :inside_not_boy_and_girl(
+    :girl_b, :girl_c,
+  )
+}
+
+test "the calls for eight chain through position take everyone, and start nowhere else" {
+  figure = each(Figure.circle_to_a_line, Figure.veer_left, Figure.dive_through)
+  expect danced(each(home, facing_lines), :everyone, figure) fails :not_eight_chain
+  expect danced(corner_box, :centers, figure) fails :takes_all_eight
+}
+
 test "trade by" {
   passed = danced(corner_box, :everyone, :pass_through)
   expect danced(passed, :everyone, :trade_by) == ". . . . / A> b< D> a< / c> B< d> C< / . . . ."
@@ -181,7 +210,7 @@ fn side_by_side(floor: Floor) -> List<Pair> {
 
 test "from every position, the calls for couples part no couple that dances them" {
   set_time_limit(120s)
-  figures = [Figure.lead_right]
+  figures = [Figure.lead_right, :circle_to_a_line, :veer_left, :dive_through]
   var seen = Set<Figure>()
   for floor, _ in reachable_floors() {
     for call in all_calls {

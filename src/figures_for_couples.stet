@@ -116,7 +116,7 @@ fn Routine.bend_the_line(edit self) {
     @floor.face(end, toward_center)
   }
 
-  @floor.reshape(if @floor.shape is :wide { :tall } else { :wide })
+  @reshape_crosswise()
   @end_beat(:straight)
 }
 

@@ -86,6 +86,12 @@ pub fn Floor.dancer_at(self, spot: Spot) -> Dancer? {
   none
 }
 
+pub fn Floor.dancer_in(self, place: Place) -> Dancer {
+  claim @place(result) == place
+
+  Dancer.all[@places.find(place) else panic("eight dancers fill the eight places")]
+}
+
 // Returns whoever is on the next spot in that direction.
 pub fn Floor.neighbor(self, dancer: Dancer, direction: Direction) -> Dancer? {
   @dancer_at(try @spot(dancer).next(direction))

@@ -47,6 +47,15 @@ fn count_alike_beside(floor: Floor, dancer: Dancer) -> Int {
   )
 }
 
+// Whether each outside couple is face to face with an inside couple.
+pub fn is_in_eight_chain(floor: Floor) -> Bool {
+  floor.shape is not :square
+    and Dancer.all.all(
+      dancer => faces_lengthwise(floor, dancer)
+        and faces_middle(floor, dancer) != floor.spot(dancer).is_central()
+    )
+}
+
 // What a caller would call this formation.
 pub fn name(floor: Floor) -> Str {
   if floor.is_home() { return "Home" }

@@ -90,6 +90,14 @@ pub fn is_waves(set: Bodies) -> Bool { has_lines(set, [1, -1, 1, -1]) }
 
 pub fn is_two_faced(set: Bodies) -> Bool { has_lines(set, [1, 1, -1, -1]) }
 
+pub fn is_eight_chain(set: Bodies) -> Bool {
+  set.all(
+    body => set.any(
+      other => other == body.walk(1).turn(2) and other.is_center() != body.is_center()
+    )
+  ) and not is_square(set)
+}
+
 fn can_see_each_other(a: Body, b: Body) -> Bool {
   (b.x - a.x) * a.dx + (b.y - a.y) * a.dy >= 0 and (a.x - b.x) * b.dx + (a.y - b.y) * b.dy >= 0
 }
@@ -175,6 +183,23 @@ fn my_part(set: Bodies, called: [Bool], figure: Figure, me: Int) -> Body? {
       is_on_left = (try couple_side(set, called, me)) == 1
       (if is_on_left { body.walk(1, 1) } else { body }).turn(1)
     }
+    :circle_to_a_line => {
+      // The line is where the inside couple stood, and faces the way that the outside couple did.
+      lined_up = if body.is_center() {
+        body.walk(0, try couple_side(set, called, me)).turn(2).walk(0, -1)
+      } else {
+        body.walk(1, 1)
+      }
+
+      provided(is_eight_chain(set), lined_up)
+    }
+    :veer_left => provided(is_eight_chain(set), body.walk(if body.is_center() { 0 } else { 1 }, -1))
+    :dive_through => {
+      if not is_eight_chain(set) { return none }
+      if not body.is_center() { return body.walk(1) }
+      side = try couple_side(set, called, me)
+      provided(is_boy(try set.find(body.walk(0, side))) != is_boy(me), body.walk(1, side).turn(2))
+    }
     :run => {
       other = try trading_partner(set, me)
       slid = Body { ..body, x: set[other].x, y: set[other].y }
@@ -240,7 +265,7 @@ fn my_part(set: Bodies, called: [Bool], figure: Figure, me: Int) -> Body? {
 
 pub fn is_for_all(figure: Figure) -> Bool {
   figure is :circle_left | :circle_right | :allemande_left | :right_and_left_grand | :promenade
-    | :bend_the_line | :trade_by
+    | :bend_the_line | :trade_by | :circle_to_a_line | :veer_left | :dive_through
 }
 
 // Whether it's accepted just where square through is.

@@ -154,6 +154,18 @@ test "in a flutter wheel, a girl turns the other by the right arm, and brings he
   expect after_beats(facing_lines, :flutter_wheel, beats, dancer) == Pose { column, row, facing }
 }
 
+// In the corner box he begins on the inside, at (1, 2), facing west.
+test "a boy circles left, and then leads the line open" {
+  expect path_of_boy_a(corner_box, :circle_to_a_line)
+    == [(0.5, 2.0), (0.0, 1.5), (0.5, 1.0), (1.0, 0.5)]
+}
+
+test "a couple dives between the two who make the arch" {
+  half_way = after_ticks(floor_of(corner_box), Call { figure: :dive_through }, ticks_per_beat / 2)
+  expect [Dancer.girl_c, :boy_d, :girl_d, :boy_a].map(dancer => half_way.pose(dancer).row)
+    == [0.75, 1.25, 1.75, 2.25]
+}
+
 fn half_way_through_trade(from: Str, dancer: Dancer) -> Pose {
   after_ticks(floor_of(from), Call { figure: :trade }, ticks_per_beat / 2).pose(dancer)
 }

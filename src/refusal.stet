@@ -22,6 +22,8 @@ pub type Refusal =
   | not_facing_round(Dancer)
   | not_with_partner(Dancer, Dancer)
   | out_of_order
+  | not_eight_chain
+  | inside_not_boy_and_girl(Dancer, Dancer)
   | no_pairs_to_run
   | not_one_runner(Dancer, Dancer)
 
@@ -54,6 +56,8 @@ pub fn Refusal.reason(self) -> Text {
     :not_facing_round(dancer) => "Boys must face counterclockwise and girls clockwise, as after allemande left. {dancer.badge()} doesn't."
     :not_with_partner(boy, girl) => "{boy.badge()} needs his own partner {girl.badge()} at his wall, on the side where she stands at home."
     :out_of_order => "The couples are out of order. They must run A, B, C, D counterclockwise."
+    :not_eight_chain => "The dancers aren't in eight chain through position, where each outside couple faces an inside couple."
+    :inside_not_boy_and_girl(one, other) => "Each inside couple must be a boy and a girl, but {one.badge()} and {other.badge()} are both {if one.is_boy { "boys" } else { "girls" }}."
     :no_pairs_to_run =>
       "Run pairs off all eight as a trade does, but some have nobody in line with them."
     :not_one_runner(one, other) =>

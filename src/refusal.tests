@@ -28,6 +28,9 @@ table Sentence    | words: Str {
   wrong_way_round | "Boys must face counterclockwise and girls clockwise, as after allemande left. * doesn't."
   without_partner | "* needs his own partner * at his wall, on the side where she stands at home."
   out_of_order    | "The couples are out of order. They must run A, B, C, D counterclockwise."
+  no_eight_chain  | "The dancers aren't in eight chain through position, where each outside couple faces an inside couple."
+  inside_boys     | "Each inside couple must be a boy and a girl, but * and * are both boys."
+  inside_girls    | "Each inside couple must be a boy and a girl, but * and * are both girls."
   no_pairs        | "Run pairs off all eight as a trade does, but some have nobody in line with them."
   two_runners     | "Call exactly one of each pair. * and * are a pair."
 }
@@ -141,6 +144,13 @@ fn Complaint.is_fair(self, set: Bodies, call: NamedCall) -> Bool {
       and not set[other].is_at(at_wall(eighth(set, me)).walk(0, 1))
     :out_of_order => figure is :promenade
       and everyone.any(one => eighth(set, one) / 2 != (eighth(set, 0) / 2 + one / 2) % 4)
+    :no_eight_chain =>
+      figure is :circle_to_a_line | :veer_left | :dive_through and not model.is_eight_chain(set)
+    :inside_boys | :inside_girls => figure is :dive_through
+      and model.is_eight_chain(set)
+      and body.is_center()
+      and set[other] == body.walk(0, 1)
+      and [me, other].all(one => is_boy(one) == (@sentence is :inside_boys))
     :no_pairs => figure is :run and everyone.any(one => line_of(set, one).size == 1)
     :two_runners => figure is :run and model.trading_partner(set, me) == other
   }

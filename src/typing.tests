@@ -79,7 +79,12 @@ test "square through takes no other number, and doesn't guess between two and th
 }
 
 test "nothing is guessed" {
-  expect parse("circle") fails :ambiguous([:plain(:circle_left), :plain(:circle_right)])
+  expect parse("circle") fails :ambiguous([
+    :plain(:circle_left),
+    :plain(:circle_right),
+    :plain(:circle_to_a_line),
+  ])
+  expect parse("d") fails :ambiguous([:plain(:dosado), :plain(:dive_through)])
   expect parse(each("heads", "-")) fails :no_figure
   expect parse(
     each("swing thru", "square thru 5", "circle left half", "heads sides trade", "é")

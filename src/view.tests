@@ -64,7 +64,8 @@ test "a refused call is explained, and moves nobody" {
 
 test "a line that isn't understood stays, to be corrected" {
   var practice = Practice.new()
-  expect practice.press("circle\r").contains("Do you mean circle left or circle right?")
+  expect practice.press("circle\r")
+    .contains("Do you mean circle left or circle right or circle to a line?")
   expect practice.press(" r\r").contains("1. circle right")
 }
 
