@@ -25,6 +25,7 @@ pub table Figure         | title: Str               | takes_all_eight: Bool {
   circle_to_a_line       | "circle to a line"       | true
   veer_left              | "veer left"              | true
   dive_through           | "dive through"           | true
+  swing_through          | "swing through"          | true
   run                    | "run"                    | false
 }
 
@@ -53,6 +54,7 @@ pub table explanation(figure: Figure) -> Str {
   :circle_to_a_line       => "Eight chain through position: each four circle left, and open into a line that faces in, with the inside couple on the left."
   :veer_left              => "Eight chain through position: each couple slides left and forward, into a two-faced line with the couple that it faced."
   :dive_through           => "Eight chain through position, a boy and a girl in each inside couple: the outsides duck into the center, and the insides go out and trade."
+  :swing_through          => "Waves, or eight chain through position, stepping to right-hand waves: those with a neighbor on the right trade, then those with one on the left."
   :run                    => "Call one of each two who would trade, as in boys run. They change spots, and only the one who was called turns around."
 }
 

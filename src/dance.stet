@@ -3,7 +3,7 @@ import ./calls { Call }
 import ./dancers { Dancer, partners }
 import ./floor { Floor, Place, Shift, inward_from, shifted }
 import ./formations {
-  faces_in, faces_lengthwise, faces_middle, faces_out, is_in_eight_chain, is_in_lines,
+  faces_in, faces_lengthwise, faces_middle, faces_out, is_in_eight_chain, is_in_lines, is_in_waves,
 }
 import ./grid { Direction }
 import ./pairs { Pair, Who }
@@ -69,6 +69,7 @@ pub fn perform(floor: Floor, call: Call) -> Routine {
     :circle_to_a_line => routine.circle_to_a_line()
     :veer_left => routine.veer_left()
     :dive_through => routine.dive_through()
+    :swing_through => routine.swing_through()
     :run => routine.run(call.who)
   }
 

@@ -127,6 +127,21 @@ test "dive through, under an arch of a boy and a girl" {
   )
 }
 
+test "swing through starts with the right hand, from a box or from waves of either hand" {
+  right_hand_waves = ". c> b> . / . A< B< . / . D> C> . / . d< a< ."
+  expect danced(corner_box, :everyone, :swing_through) == right_hand_waves
+  expect danced(right_hand_waves, :everyone, :swing_through)
+    == ". A> B> . / . d< a< . / . c> b> . / . D< C< ."
+  left_hand_waves = danced(right_hand_waves, :everyone, :turn_back)
+  expect danced(left_hand_waves, :everyone, :swing_through)
+    == ". D< C< . / . c> b> . / . d< a< . / . A> B> ."
+  expect danced(
+    each(home, facing_lines, two_faced_lines),
+    :everyone,
+    :swing_through,
+  ) fails :no_waves
+}
+
 test "the calls for eight chain through position take everyone, and start nowhere else" {
   figure = each(Figure.circle_to_a_line, Figure.veer_left, Figure.dive_through)
   expect danced(each(home, facing_lines), :everyone, figure) fails :not_eight_chain

@@ -86,3 +86,33 @@ fn Routine.dive_through(edit self) {
   for box in divers { @wheel([(box.inside_left, box.inside_right)]) }
   @end_beat(:left)
 }
+
+fn Routine.step_to_waves(edit self) {
+  for box in boxes(@floor) { @floor.exchange(box.inside_right, box.outside_left) }
+  @reshape_crosswise()
+  @end_beat(:straight)
+}
+
+fn Routine.swing_through(edit self) {
+  if is_in_eight_chain(@floor) {
+    @step_to_waves()
+  } else if not is_in_waves(@floor) {
+    fail Refusal.no_waves
+  }
+
+  @trade_with_neighbors(on_right: true)
+  @trade_with_neighbors(on_right: false)
+}
+
+// In a wave, two neighbors have each other on the same side, and they go round by that hand.
+fn Routine.trade_with_neighbors(edit self, on_right: Bool) {
+  var traders = List<Pair>()
+  for dancer in Dancer.all {
+    facing = @floor.facing(dancer)
+    other = @floor.neighbor(dancer, if on_right { facing.right } else { facing.left }) else continue
+    if Int(dancer) < Int(other) { traders.push((dancer, other)) }
+  }
+
+  @wheel(traders)
+  @end_beat(if on_right { :left } else { :right })
+}

@@ -148,6 +148,21 @@ fn provided(condition: Bool, body: Body) -> Body? {
   if condition { body } else { none }
 }
 
+// The left-hand dancer of each couple steps aside, to let in the one that they faced.
+fn Body.step_to_wave(self) -> Body {
+  is_on_left = @inward() == 1
+  @walk(if @is_center() { 0 } else { 1 }, if is_on_left { -1 } else { 0 })
+}
+
+// Those with a neighbor on that side trade. It's 1 for the right, and -1 for the left.
+fn swung(set: Bodies, side: Int) -> Bodies {
+  set.map(body => if set.has(body.walk(0, side).turn(2)) {
+    body.walk(0, side).turn(2)
+  } else {
+    body
+  })
+}
+
 fn my_part(set: Bodies, called: [Bool], figure: Figure, me: Int) -> Body? {
   body = set[me]
   hand = if is_boy(me) { 1 } else { -1 }  // The side that my partner is on at home.
@@ -199,6 +214,10 @@ fn my_part(set: Bodies, called: [Bool], figure: Figure, me: Int) -> Body? {
       if not body.is_center() { return body.walk(1) }
       side = try couple_side(set, called, me)
       provided(is_boy(try set.find(body.walk(0, side))) != is_boy(me), body.walk(1, side).turn(2))
+    }
+    :swing_through => {
+      in_waves = if is_eight_chain(set) { set.map(one => one.step_to_wave()) } else { set }
+      provided(is_waves(in_waves), swung(swung(in_waves, 1), -1)[me])
     }
     :run => {
       other = try trading_partner(set, me)
@@ -265,7 +284,7 @@ fn my_part(set: Bodies, called: [Bool], figure: Figure, me: Int) -> Body? {
 
 pub fn is_for_all(figure: Figure) -> Bool {
   figure is :circle_left | :circle_right | :allemande_left | :right_and_left_grand | :promenade
-    | :bend_the_line | :trade_by | :circle_to_a_line | :veer_left | :dive_through
+    | :bend_the_line | :trade_by | :circle_to_a_line | :veer_left | :dive_through | :swing_through
 }
 
 // Whether it's accepted just where square through is.

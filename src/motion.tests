@@ -29,7 +29,7 @@ fn turns_rightly(figure: Figure, start: Floor, dancer: Dancer, other: Dancer, po
 
     // Traders face where they're going. Two who'd meet head on pass right shoulders, so the one on
     // the right gives way.
-    :trade | :trade_by | :dive_through => {
+    :trade | :trade_by | :dive_through | :swing_through => {
       gives_way = start.facing(other) == facing and pose.facing == facing.left
       start.spot(dancer).distance_to(start.spot(other), pose.facing) > 0
         and goes_forward != gives_way

@@ -160,6 +160,10 @@ test "a boy circles left, and then leads the line open" {
     == [(0.5, 2.0), (0.0, 1.5), (0.5, 1.0), (1.0, 0.5)]
 }
 
+test "a boy steps to the end of a wave, swings into the center, and swings again" {
+  expect path_of_boy_a(corner_box, :swing_through) == [(1.0, 2.5), (0.75, 2.5), (1.25, 1.5)]
+}
+
 test "a couple dives between the two who make the arch" {
   half_way = after_ticks(floor_of(corner_box), Call { figure: :dive_through }, ticks_per_beat / 2)
   expect [Dancer.girl_c, :boy_d, :girl_d, :boy_a].map(dancer => half_way.pose(dancer).row)

@@ -24,6 +24,7 @@ pub type Refusal =
   | out_of_order
   | not_eight_chain
   | inside_not_boy_and_girl(Dancer, Dancer)
+  | no_waves
   | no_pairs_to_run
   | not_one_runner(Dancer, Dancer)
 
@@ -58,6 +59,7 @@ pub fn Refusal.reason(self) -> Text {
     :out_of_order => "The couples are out of order. They must run A, B, C, D counterclockwise."
     :not_eight_chain => "The dancers aren't in eight chain through position, where each outside couple faces an inside couple."
     :inside_not_boy_and_girl(one, other) => "Each inside couple must be a boy and a girl, but {one.badge()} and {other.badge()} are both {if one.is_boy { "boys" } else { "girls" }}."
+    :no_waves => "The dancers aren't in eight chain through position, or in two waves of four."
     :no_pairs_to_run =>
       "Run pairs off all eight as a trade does, but some have nobody in line with them."
     :not_one_runner(one, other) =>

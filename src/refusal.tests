@@ -31,6 +31,7 @@ table Sentence    | words: Str {
   no_eight_chain  | "The dancers aren't in eight chain through position, where each outside couple faces an inside couple."
   inside_boys     | "Each inside couple must be a boy and a girl, but * and * are both boys."
   inside_girls    | "Each inside couple must be a boy and a girl, but * and * are both girls."
+  no_waves        | "The dancers aren't in eight chain through position, or in two waves of four."
   no_pairs        | "Run pairs off all eight as a trade does, but some have nobody in line with them."
   two_runners     | "Call exactly one of each pair. * and * are a pair."
 }
@@ -151,6 +152,8 @@ fn Complaint.is_fair(self, set: Bodies, call: NamedCall) -> Bool {
       and body.is_center()
       and set[other] == body.walk(0, 1)
       and [me, other].all(one => is_boy(one) == (@sentence is :inside_boys))
+    :no_waves =>
+      figure is :swing_through and not model.is_eight_chain(set) and not model.is_waves(set)
     :no_pairs => figure is :run and everyone.any(one => line_of(set, one).size == 1)
     :two_runners => figure is :run and model.trading_partner(set, me) == other
   }

@@ -87,7 +87,7 @@ test "nothing is guessed" {
   expect parse("d") fails :ambiguous([:plain(:dosado), :plain(:dive_through)])
   expect parse(each("heads", "-")) fails :no_figure
   expect parse(
-    each("swing thru", "square thru 5", "circle left half", "heads sides trade", "é")
+    each("spin the top", "square thru 5", "circle left half", "heads sides trade", "é")
   ) fails :unknown
 }
 
