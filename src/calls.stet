@@ -26,6 +26,8 @@ pub table Figure         | title: Str               | takes_all_eight: Bool {
   veer_left              | "veer left"              | true
   dive_through           | "dive through"           | true
   swing_through          | "swing through"          | true
+  wheel_and_deal         | "wheel and deal"         | true
+  ferris_wheel           | "ferris wheel"           | true
   run                    | "run"                    | false
 }
 
@@ -55,6 +57,8 @@ pub table explanation(figure: Figure) -> Str {
   :veer_left              => "Eight chain through position: each couple slides left and forward, into a two-faced line with the couple that it faced."
   :dive_through           => "Eight chain through position, a boy and a girl in each inside couple: the outsides duck into the center, and the insides go out and trade."
   :swing_through          => "Waves, or eight chain through position, stepping to right-hand waves: those with a neighbor on the right trade, then those with one on the left."
+  :wheel_and_deal         => "Lines made of couples: each wheels half way, toward its line's middle. If both faced one way, the right-hand one ends in front. If not, they face."
+  :ferris_wheel           => "Two-faced lines: couples facing out wheel and deal. Those facing in pass to the far half of the center, and wheel to face each other."
   :run                    => "Call one of each two who would trade, as in boys run. They change spots, and only the one who was called turns around."
 }
 

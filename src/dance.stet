@@ -3,13 +3,19 @@ import ./calls { Call }
 import ./dancers { Dancer, partners }
 import ./floor { Floor, Place, Shift, inward_from, shifted }
 import ./formations {
-  faces_in, faces_lengthwise, faces_middle, faces_out, is_in_eight_chain, is_in_lines, is_in_waves,
+  faces_in, faces_lengthwise, faces_middle, faces_out, is_in_eight_chain, is_in_lines,
+  is_in_two_faced_lines, is_in_waves, is_middle_toward,
 }
 import ./grid { Direction }
 import ./pairs { Pair, Who }
 import ./refusal { Refusal }
 
-part figures_for_two, figures_for_couples, figures_for_boxes, figures_for_eight, detours
+part figures_for_two
+part figures_for_couples
+part figures_for_boxes
+part figures_for_lines
+part figures_for_eight
+part detours
 
 // Which way dancers swerve from the straight path, to get round each other. A detour's leg goes
 // from one waypoint to the next, where none stands for the dancer's own spot.
@@ -70,6 +76,8 @@ pub fn perform(floor: Floor, call: Call) -> Routine {
     :veer_left => routine.veer_left()
     :dive_through => routine.dive_through()
     :swing_through => routine.swing_through()
+    :wheel_and_deal => routine.wheel_and_deal()
+    :ferris_wheel => routine.ferris_wheel()
     :run => routine.run(call.who)
   }
 

@@ -148,6 +148,25 @@ test "the calls for eight chain through position take everyone, and start nowher
   expect danced(corner_box, :centers, figure) fails :takes_all_eight
 }
 
+test "wheel and deal, from lines of couples" {
+  expect danced(two_faced_lines, :everyone, :wheel_and_deal) == corner_box
+  expect danced(facing_lines, :everyone, :wheel_and_deal)
+    == ". D^ d^ . / . C^ c^ . / . av Av . / . bv Bv ."
+  expect danced(lines_facing_out, :everyone, :wheel_and_deal)
+    == ". av Av . / . bv Bv . / . D^ d^ . / . C^ c^ ."
+  expect danced(waves, :everyone, :wheel_and_deal) fails :not_a_couple(:boy_a, :girl_a)
+  expect danced(each(home, corner_box), :everyone, :wheel_and_deal) fails :not_in_lines
+}
+
+test "ferris wheel, from two-faced lines of either hand" {
+  expect danced(two_faced_lines, :everyone, :ferris_wheel)
+    == ". . . . / D> C> c< b< / d> a> A< B< / . . . ."
+  left_handed = danced(two_faced_lines, :everyone, :turn_back)
+  expect danced(left_handed, :everyone, :ferris_wheel)
+    == ". . . . / c> b> D< C< / A> B> d< a< / . . . ."
+  expect danced(each(home, facing_lines, waves), :everyone, :ferris_wheel) fails :not_two_faced
+}
+
 test "trade by" {
   passed = danced(corner_box, :everyone, :pass_through)
   expect danced(passed, :everyone, :trade_by) == ". . . . / A> b< D> a< / c> B< d> C< / . . . ."
@@ -225,7 +244,14 @@ fn side_by_side(floor: Floor) -> List<Pair> {
 
 test "from every position, the calls for couples part no couple that dances them" {
   set_time_limit(120s)
-  figures = [Figure.lead_right, :circle_to_a_line, :veer_left, :dive_through]
+  figures = [
+    Figure.lead_right,
+    :circle_to_a_line,
+    :veer_left,
+    :dive_through,
+    :wheel_and_deal,
+    :ferris_wheel,
+  ]
   var seen = Set<Figure>()
   for floor, _ in reachable_floors() {
     for call in all_calls {

@@ -36,3 +36,28 @@ const flutter_follower: List<Waypoint> = [
   Waypoint { forward: 2, right: -1, turns: 0 },
   Waypoint { forward: 5, right: 2, turns: 1 },
 ]
+
+// Half way through a wheel, a couple is level with its center's old spot, and faces along its line.
+fn mid_wheel(start: Floor, dancer: Dancer, forward: i8) -> Waypoint {
+  inward: i8 = if is_middle_toward(start, dancer, start.facing(dancer).right) { 1 } else { -1 }
+  Waypoint {
+    forward,
+    right: if start.spot(dancer).is_central() { 0 } else { 4 * inward },
+    turns: inward,
+  }
+}
+
+// A couple wheels about the point between them, as that moves to where they'll end.
+fn dealing_path(start: Floor, ended: Floor, dancer: Dancer) -> List<Waypoint> {
+  advance = i8(start.spot(dancer).distance_to(ended.spot(dancer), start.facing(dancer)))
+  [mid_wheel(start, dancer, 2 * advance + if start.spot(dancer).is_central() { -2 } else { 2 })]
+}
+
+// Everyone steps forward first. Those who face out go a little farther, to leave the center clear.
+fn ferris_path(start: Floor, dancer: Dancer) -> List<Waypoint> {
+  forward: i8 = if start.spot(dancer).is_central() { 1 } else { 4 }
+  [
+    Waypoint { forward: 2, right: 0, turns: 0 },
+    mid_wheel(start, dancer, if faces_middle(start, dancer) { forward } else { forward + 1 }),
+  ]
+}

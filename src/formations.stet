@@ -1,16 +1,20 @@
 // How the dancers stand as a whole set.
 import ./dancers { Dancer }
 import ./floor { Floor, inward_from }
+import ./grid { Direction }
 
 // Whether a dancer faces straight away from the wall that their place belongs to.
 pub fn faces_in(floor: Floor, dancer: Dancer) -> Bool {
   floor.facing(dancer) == inward_from(floor.place(dancer))
 }
 
-// Whether more of the floor is in front of a dancer than behind.
+// Whether more of the floor lies in that direction from a dancer than in the opposite one.
+pub fn is_middle_toward(floor: Floor, dancer: Dancer, direction: Direction) -> Bool {
+  floor.spot(dancer).next(direction) is some(next) and next.next(direction) is not none
+}
+
 pub fn faces_middle(floor: Floor, dancer: Dancer) -> Bool {
-  facing = floor.facing(dancer)
-  floor.spot(dancer).next(facing) is some(ahead) and ahead.next(facing) is not none
+  is_middle_toward(floor, dancer, floor.facing(dancer))
 }
 
 // Whether a dancer in a square or in lines has their back to the rest of the set.

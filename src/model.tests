@@ -219,6 +219,20 @@ fn my_part(set: Bodies, called: [Bool], figure: Figure, me: Int) -> Body? {
       in_waves = if is_eight_chain(set) { set.map(one => one.step_to_wave()) } else { set }
       provided(is_waves(in_waves), swung(swung(in_waves, 1), -1)[me])
     }
+    :wheel_and_deal => {
+      side = try couple_side(set, called, me)
+      is_one_faced = set.has(body.walk(0, 2 * body.inward()))
+
+      // The right-hand couple has the middle of the line on its left.
+      is_in_front = body.inward() == -1
+      is_inside = if is_one_faced { is_in_front != (body.depth() == 1) } else { body.depth() == 1 }
+      wheeled = body.walk(0, if body.is_center() { 0 } else { 2 * side }).turn(2)
+      provided(is_lines(set), wheeled.walk(if is_inside { 0 } else { -wheeled.depth() }))
+    }
+    :ferris_wheel => {
+      sideways = if body.is_center() { 0 } else { 2 * body.inward() }
+      provided(is_two_faced(set), body.walk(1, sideways).turn(2))
+    }
     :run => {
       other = try trading_partner(set, me)
       slid = Body { ..body, x: set[other].x, y: set[other].y }
@@ -285,6 +299,7 @@ fn my_part(set: Bodies, called: [Bool], figure: Figure, me: Int) -> Body? {
 pub fn is_for_all(figure: Figure) -> Bool {
   figure is :circle_left | :circle_right | :allemande_left | :right_and_left_grand | :promenade
     | :bend_the_line | :trade_by | :circle_to_a_line | :veer_left | :dive_through | :swing_through
+    | :wheel_and_deal | :ferris_wheel
 }
 
 // Whether it's accepted just where square through is.

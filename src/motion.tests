@@ -111,5 +111,5 @@ test "on a detour from any position, nobody jumps or spins, or walks through ano
     }
   }
 
-  expect seen == Set.of([Figure.flutter_wheel])
+  expect seen == Set.of([Figure.flutter_wheel, :wheel_and_deal, :ferris_wheel])
 }

@@ -1,6 +1,8 @@
 import ./calls { Call, all_calls }
 import ./dance
-import ./diagrams { corner_box, facing_lines, floor_of, home, sketch, sketch_of_picture, waves }
+import ./diagrams {
+  corner_box, facing_lines, floor_of, home, sketch, sketch_of_picture, two_faced_lines, waves,
+}
 import ./motion { ticks_per_beat }
 import ./pairs
 
@@ -56,6 +58,7 @@ test "after any call, the dancers are drawn where they stand, facing as they do"
     facing_lines,
     corner_box,
     waves,
+    two_faced_lines,
     ". c> C< . / Dv . . bv / d^ . . B^ / . A> a< .",
     ". . . . / c< D> b< C> / A< d> B< a> / . . . .",
   ]
@@ -170,6 +173,24 @@ test "a couple dives between the two who make the arch" {
     == [0.75, 1.25, 1.75, 2.25]
 }
 
+test "a couple that wheels is side by side half way round, facing the middle of its line" {
+  (figure, beats, boy_column, girl_column) =
+    each((calls.Figure.wheel_and_deal, 1, 1.5, 0.5), (calls.Figure.ferris_wheel, 2, 2.0, 1.25))
+
+  expect after_beats(two_faced_lines, figure, beats, :boy_a)
+    == Pose { column: boy_column, row: 1.0, facing: :south }
+  expect after_beats(two_faced_lines, figure, beats, :girl_c)
+    == Pose { column: girl_column, row: 1.0, facing: :south }
+}
+
+test "a ferris wheel begins with a two-faced line down the center" {
+  line = [Dancer.boy_a, :girl_c, :girl_a, :boy_c].map(
+    dancer => after_beats(two_faced_lines, :ferris_wheel, 1, dancer)
+  )
+  expect line.map(pose => (pose.column, pose.row))
+    == [(1.5, 0.0), (1.5, 1.0), (1.5, 2.0), (1.5, 3.0)]
+}
+
 fn half_way_through_trade(from: Str, dancer: Dancer) -> Pose {
   after_ticks(floor_of(from), Call { figure: :trade }, ticks_per_beat / 2).pose(dancer)
 }
@@ -205,7 +226,15 @@ test "a frame with room for the whole grid has room for every step of a call" {
   set_time_limit(120s)
 
   // Those at the edge who face out and half sashay go farthest from the middle.
-  start = floor_of(each(". c^ C^ . / D< . . b> / d< . . B> / . Av av .", facing_lines, waves))
+  start = floor_of(
+    each(
+      ". c^ C^ . / D< . . b> / d< . . B> / . Av av .",
+      facing_lines,
+      waves,
+      corner_box,
+      two_faced_lines,
+    )
+  )
   var cut_off = Set<(Int, Int)>()
   for call in all_calls {
     routine = dance.perform(start, call) catch _ { continue }

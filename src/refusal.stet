@@ -25,6 +25,7 @@ pub type Refusal =
   | not_eight_chain
   | inside_not_boy_and_girl(Dancer, Dancer)
   | no_waves
+  | not_two_faced
   | no_pairs_to_run
   | not_one_runner(Dancer, Dancer)
 
@@ -60,6 +61,7 @@ pub fn Refusal.reason(self) -> Text {
     :not_eight_chain => "The dancers aren't in eight chain through position, where each outside couple faces an inside couple."
     :inside_not_boy_and_girl(one, other) => "Each inside couple must be a boy and a girl, but {one.badge()} and {other.badge()} are both {if one.is_boy { "boys" } else { "girls" }}."
     :no_waves => "The dancers aren't in eight chain through position, or in two waves of four."
+    :not_two_faced => "The dancers aren't in two-faced lines, where each line has one couple facing in and one facing out."
     :no_pairs_to_run =>
       "Run pairs off all eight as a trade does, but some have nobody in line with them."
     :not_one_runner(one, other) =>

@@ -32,6 +32,7 @@ table Sentence    | words: Str {
   inside_boys     | "Each inside couple must be a boy and a girl, but * and * are both boys."
   inside_girls    | "Each inside couple must be a boy and a girl, but * and * are both girls."
   no_waves        | "The dancers aren't in eight chain through position, or in two waves of four."
+  no_two_faced    | "The dancers aren't in two-faced lines, where each line has one couple facing in and one facing out."
   no_pairs        | "Run pairs off all eight as a trade does, but some have nobody in line with them."
   two_runners     | "Call exactly one of each pair. * and * are a pair."
 }
@@ -82,7 +83,7 @@ fn Complaint.is_fair(self, set: Bodies, call: NamedCall) -> Bool {
       | :ladies_chain
     or model.is_like_square_through(figure)
   needs_couples = figure is :half_sashay | :right_and_left_through | :ladies_chain | :bend_the_line
-      | :trade_by
+      | :trade_by | :wheel_and_deal
     or model.is_like_square_through(figure)
     or call.name.title() == "partner trade"
   is_for_four_ladies = call.name.title() is "four ladies chain" | "4 ladies chain"
@@ -118,7 +119,7 @@ fn Complaint.is_fair(self, set: Bodies, call: NamedCall) -> Bool {
     } else {
       must_meet and is_square(set) and body.depth() != 3
     }
-    :no_lines => figure is :bend_the_line and not is_lines(set)
+    :no_lines => figure is :bend_the_line | :wheel_and_deal and not is_lines(set)
     :no_trade_by => figure is :trade_by
       and if body.is_center() {
         body.depth() != 1 or not set.any(one => one.is_at(body.walk(-1)))
@@ -154,6 +155,7 @@ fn Complaint.is_fair(self, set: Bodies, call: NamedCall) -> Bool {
       and [me, other].all(one => is_boy(one) == (@sentence is :inside_boys))
     :no_waves =>
       figure is :swing_through and not model.is_eight_chain(set) and not model.is_waves(set)
+    :no_two_faced => figure is :ferris_wheel and not model.is_two_faced(set)
     :no_pairs => figure is :run and everyone.any(one => line_of(set, one).size == 1)
     :two_runners => figure is :run and model.trading_partner(set, me) == other
   }

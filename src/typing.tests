@@ -158,7 +158,11 @@ test "a short form of a strict name is read and finished as that name" {
 test "a short form that fits several names is finished as a plain one, and never danced" {
   expect likeliest("t")?.words() == "trade by"
   expect likeliest("p t")?.words() == "pass through"
-  expect parse("f") fails :ambiguous([:plain(:flutter_wheel), :strict(:four_ladies)])
+  expect parse("f") fails :ambiguous([
+    :plain(:flutter_wheel),
+    :plain(:ferris_wheel),
+    :strict(:four_ladies),
+  ])
   expect parse("p t") fails :ambiguous([:plain(:pass_through), :strict(:partner_trade)])
   expect parse("t") fails :ambiguous([
     :plain(:trade_by),
