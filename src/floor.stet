@@ -3,6 +3,7 @@
 // There are always eight places around the middle of the floor, with a dancer in each. A call can
 // only exchange two dancers, move everyone round, or change the shape that the places make. None of
 // those can put two dancers on one spot, so no call can, including one that's added later.
+import arrays
 import ./dancers { Dancer }
 import ./grid { Direction, Spot }
 
@@ -35,6 +36,18 @@ table spot_at(shape: Shape, place: Place) -> Spot {
   _     | 6 => Spot { column: 0, row: 1 }
   _     | 7 => Spot { column: 0, row: 2 }
 }
+
+const all_places: [Place; 8] = [0, 1, 2, 3, 4, 5, 6, 7]
+
+// A search asks where dancers are millions of times, so each shape has a lookup each way.
+const spots: [[Spot; 8]; 3] =
+  arrays.map(Shape.all, shape => arrays.map(all_places, place => spot_at(shape, place)))
+
+const places_on_grid: [[[Place?; 4]; 4]; 3] = [
+  [[none, 5, 4, none], [6, none, none, 3], [7, none, none, 2], [none, 0, 1, none]],
+  [[none, none, none, none], [6, 5, 4, 3], [7, 0, 1, 2], [none, none, none, none]],
+  [[none, 5, 4, none], [none, 6, 3, none], [none, 7, 2, none], [none, 0, 1, none]],
+]
 
 // The direction from a place's wall toward the middle.
 pub table inward_from(place: Place) -> Direction {
@@ -72,18 +85,15 @@ pub fn Floor.is_home(self) -> Bool { self == Floor.home() }
 
 pub fn Floor.place(self, dancer: Dancer) -> Place { @places[Int(dancer)] }
 
-pub fn Floor.spot(self, dancer: Dancer) -> Spot { spot_at(@shape, @place(dancer)) }
+pub fn Floor.spot(self, dancer: Dancer) -> Spot { spots[Int(@shape)][@place(dancer)] }
 
 pub fn Floor.facing(self, dancer: Dancer) -> Direction { @facings[Int(dancer)] }
 
 pub fn Floor.dancer_at(self, spot: Spot) -> Dancer? {
   claim every dancer: Dancer { (result == some(dancer)) == (@spot(dancer) == spot) }
 
-  for dancer in Dancer.all {
-    if @spot(dancer) == spot { return dancer }
-  }
-
-  none
+  place = try places_on_grid[Int(@shape)][spot.row][spot.column]
+  @dancer_in(place)
 }
 
 pub fn Floor.dancer_in(self, place: Place) -> Dancer {

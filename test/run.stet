@@ -15,6 +15,18 @@ fn wait_for(terminal: net.Conn, edit screen: tui.Pane, text: Str) {
   }
 }
 
+// Types the keys, and checks that the screen shows `text` in time.
+fn expect_within(limit: Duration, terminal: net.Conn, edit screen: tui.Pane, keys: Str, text: Str) {
+  start = Clock.monotonic()
+  terminal.add(keys.bytes)
+  wait_for(terminal, edit screen, text)
+  took = Clock.monotonic() - start
+  if took >= limit { panic("it took {took} to show {text}") }
+}
+
+// No position is farther from home than this one.
+const far_away = "0\rcircle left\rheads square through\rflutter wheel\rswing through\rsides run\rcenters square through\rheads turn back\r"
+
 fn main() {
   program = settings.program("PROGRAM") else panic("PROGRAM isn't set")
   old_notes = "From home, in 1 call:\n  1. heads dosado\n\n".repeat(20_000)
@@ -32,6 +44,14 @@ fn main() {
   terminal = Exec.stream(child, :input) else panic("it has no terminal")
   var screen = tui.Pane.new(80, 24, 0)
   wait_for(terminal, edit screen, "[A]")
+  terminal.add(far_away.bytes)
+  wait_for(terminal, edit screen, "7. heads turn back")
+  expect_within(1s, terminal, edit screen, "\x14", "Home is 7 calls away.")  // Ctrl-T
+
+  // How long a hard round takes to find is a matter of luck, so this times ten together.
+  expect_within(5s, terminal, edit screen, "3\r".repeat(10) + "done", "Call: done")
+  terminal.add("\x7f".repeat(4).bytes)  // Backspace
+
   terminal.add("0\r".bytes)
   for round in 1..=100 {
     terminal.add("heads square through\rallemande left\rpromenade\r".bytes)
