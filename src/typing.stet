@@ -41,8 +41,12 @@ fn read(line: Str) -> Reading {
 
   // A figure's name is tried first, since "ladies chain" isn't for the ladies alone.
   names = names_fitting(words)
-  if names.is_empty() and words.first() is some(first) and who_named(first) is some(who) {
-    return Reading { who, names: names_fitting(words[1..]) }
+  who = who_named(words.first() else "") else return Reading { who: :everyone, names }
+  if names.is_empty() { return Reading { who, names: names_fitting(words[1..]) } }
+
+  // "all le" could be allemande left, or lead right for all.
+  if who is :everyone and words.size > 1 {
+    return Reading { who, names: names + names_fitting(words[1..]) }
   }
 
   Reading { who: :everyone, names }

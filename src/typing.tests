@@ -91,6 +91,17 @@ test "nothing is guessed" {
   ) fails :unknown
 }
 
+test "a short form that could be allemande left, or a call for all, asks which" {
+  expect parse("all le") fails :ambiguous([:plain(:allemande_left), :plain(:lead_right)])
+  expect parse("all l") fails :ambiguous([
+    :plain(:allemande_left),
+    :plain(:ladies_chain),
+    :plain(:lead_right),
+  ])
+  expect parse(each("all", "a l", "all lef")).words() == "allemande left"
+  expect parse("all lea").words() == "lead right"
+}
+
 test "any line can be read" (line: Text) { expect read(line).names.size <= all_names.size }
 
 test "saying only who is called is no call" {
