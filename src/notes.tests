@@ -124,6 +124,34 @@ test "from every position, a note that's read back and typed in brings the dance
   expect unwritten.all(call => ways.all((floor, _) => dance.after(floor, call) is none))
 }
 
+test "a note from before the everyday calls, with all sixteen of the first, still gets home" {
+  note = """
+    From home, in 19 calls:
+      1. circle left
+      2. circle right
+      3. heads dosado
+      4. sides half sashay
+      5. sides trade
+      6. sides turn back
+      7. allemande left
+      8. right and left grand
+      9. promenade
+      10. heads square through
+      11. right and left through
+      12. pass through
+      13. trade by
+      14. star through
+      15. ladies chain
+      16. bend the line
+      17. circle right
+      18. heads right and left through
+      19. heads ladies chain
+    """
+  reading = read_back(note)
+  expect reading.gets_home()
+  expect Set.of(reading.calls.map(call => call.figure)) == Set.of(calls.Figure.all[..16])
+}
+
 test "long notes that begin alike are all saved, and each reads back from the file" {
   var saved = List<Reading>()
   for rounds in [40, 4, 1] {

@@ -1,5 +1,5 @@
 import ./diagrams { corner_box, floor_of }
-import ./reachable { reachable_floors }
+import ./reachable { reachable_floors, ways_home }
 
 fn way_in_words(start: Floor) -> Text? {
   way = try way_home(start)
@@ -8,6 +8,20 @@ fn way_in_words(start: Floor) -> Text? {
 
 expect way_in_words(Floor.home()) == ""
 expect way_in_words(floor_of(corner_box)) == "allemande left, promenade"
+
+test "each of the everyday calls is hinted, where it's the shortest way" {
+  set_time_limit(120s)
+  var unhinted = Set.of(Figure.all[16..])
+  for floor, way in ways_home() {
+    if way.first() is some(first) and unhinted.has(first.figure) {
+      for call in way_home(floor) else panic("it has a way home") {
+        unhinted.retain(figure => figure != call.figure)
+      }
+    }
+  }
+
+  expect unhinted.keys() == []
+}
 
 test "every position has a way home, and the search finds the shortest" {
   set_time_limit(120s)

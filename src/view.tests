@@ -184,7 +184,7 @@ test "the shorter way that's shown after a detour brings the same scramble home"
 }
 
 test "the wordiest way home fits on the screen" {
-  // This was the longest of all the positions' ways home, when they were measured.
+  // This is longer than any position's way home, when they were last measured.
   way = "heads turn back, centers square through, heads turn back, sides trade, centers right and left through, girls half sashay, sides star through"
   message = "Everyone's home, in 1000 calls! It can be done in 7: {way}. Ctrl-S saves your calls."
   var practice = Practice.new()
@@ -419,7 +419,15 @@ test "a long round, with every kind of step, goes as the model says" {
 test "the list says truly who is ready for each call, wherever the dancers have got to" {
   var practice = Practice.new()
   _ = practice.press(
-    each("", "heads square thru\r", "heads star thru\r", "heads trade\r", "allemande left\r")
+    each(
+      "",
+      "heads square thru\r",
+      "heads star thru\r",
+      "heads trade\r",
+      "allemande left\r",
+      "heads sq\rswing thru\r",
+      "heads sq\rveer left\r",
+    )
   )
   set = bodies(practice.app.sequence.floor)
   for figure in Figure.all {
@@ -668,4 +676,116 @@ test "Tab finishes a number as the call that it begins, and nobody is ready unti
   screen = practice.press("\t")
   expect practice.app.typed == "{number} ladies chain"
   expect screen.contains("Ready: ") and not screen.contains("Enter begins")
+}
+
+// Calls each line, and returns the picture as the owner writes it, without its empty spots.
+fn Practice.dance(edit self, lines: Str) -> Text {
+  for line in lines.split_text(", ") {
+    listed = @app.sequence.calls.size
+    _ = @press("{line}\r")
+    expect (line, @app.sequence.calls.size) == (line, listed + 1)
+  }
+
+  rows = @picture().split_text(" / ").map(row => row.words().filter(word => word != ".").join(" "))
+  rows.filter(row => not row.is_empty()).join(" / ")
+}
+
+test "a figure that callers know by heart comes home, and is saved with its number" {
+  var practice = Practice.new()
+  expect practice.dance("heads lead right") == "D> c< A> b< / d> C< a> B<"
+  expect practice.dance("circle to a line") == "C> b< / c> B< / D> a< / d> A<"
+  expect practice.dance("star through, square thru three") == "C^ b^ / cv Bv / D^ a^ / dv Av"
+  expect practice.press("allemande left\rpromenade\r").contains("Everyone's home, in 6 calls!")
+  expect practice.press(save).contains("Saved in notes.")
+  expect notes.read_lines("notes")[4] == "  4. square through 3"
+}
+
+test "the everyday calls from home" {
+  (line, listed, ended) = each(
+    ("heads square through 2", "heads square through 2", "D> a< A> b< / d> C< c> B<"),
+    ("heads square through 3", "heads square through 3", "C^ c^ / D> b< / d> B< / av Av"),
+    ("heads flutterwheel", "heads flutter wheel", "cv Av / D> b< / d> B< / C^ a^"),
+    ("boys run", "boys run", "C^ cv / d> B> / D< b< / a^ Av"),
+    ("heads sq", "heads square through", "D> c< C> b< / d> A< a> B<"),
+    ("heads square thru 4", "heads square through", "D> c< C> b< / d> A< a> B<"),
+  )
+
+  var practice = Practice.new()
+  expect practice.dance(line) == ended
+  expect practice.press("").lines().any(row => row.trim() == "1. {listed}")
+}
+
+test "at home, lead right and run need the right dancers, and there's no fifth hand" {
+  var practice = Practice.new()
+  for line in ["lead right", "run", "heads run"] { _ = practice.refuse(line, line) }
+  expect practice.press("heads square through 5\r").contains("The dancers don't know that one.")
+  expect practice.picture() == diagrams.home
+}
+
+test "waves become two-faced lines, from which the hint is a ferris wheel" {
+  var practice = Practice.new()
+  expect practice.dance("heads square through, swing through") == "c> b> / A< B< / D> C> / d< a<"
+  expect practice.press("").contains("╭ Waves ─")
+  expect practice.dance("boys run") == "A> B> / c> b> / d< a< / D< C<"
+  expect practice.press("").contains("╭ Two-faced lines ─")
+  expect practice.press(hint).contains("Home is 2 calls away. Try ferris wheel,")
+  expect practice.dance("ferris wheel") == "D> C> c< b< / d> a> A< B<"
+  _ = practice.press(undo)
+  expect practice.dance("wheel and deal") == "D> c< C> b< / d> A< a> B<"
+}
+
+test "left-hand waves can swing through, but have no couples to wheel and deal" {
+  var practice = Practice.new()
+  expect practice.dance("heads square through, swing through, turn back")
+    == "c< b< / A> B> / D< C< / d> a>"
+  expect practice.refuse("wheel and deal", "wheel and deal").contains("aren't side by side")
+  expect practice.dance("swing through") == "D< C< / c> b> / d< a< / A> B>"
+}
+
+test "after right and left through, the dancers can veer left or dive through" {
+  var practice = Practice.new()
+  _ = practice.dance("heads square through, right and left through")
+  expect practice.dance("veer left") == "A> B> / c> b> / d< a< / D< C<"
+  _ = practice.press(undo)
+  expect practice.dance("dive through") == "D> A> a< b< / d> c> C< B<"
+}
+
+test "the everyday calls from facing lines" {
+  var practice = Practice.new()
+  _ = practice.press(to_facing_lines)
+  for line in ["swing through", "veer left", "circle to a line", "dive through", "ferris wheel"] {
+    _ = practice.refuse(line, line)
+  }
+
+  (call, ended) = each(
+    ("flutter wheel", "cv Av bv Bv / D^ d^ C^ a^"),
+    ("lead right", "c< A> b< B> / D< d> C< a>"),
+    ("wheel and deal", "D^ c^ / C^ b^ / dv Av / av Bv"),
+  )
+
+  expect practice.dance(call) == ended
+}
+
+test "couples of one sex can wheel and circle, but not run or make an arch" {
+  var practice = Practice.new()
+  _ = practice.press("{to_facing_lines}centers half sashay\r")
+  expect practice.refuse("boys run", "boys run").contains("[A] and [B] are a pair.")
+  expect practice.dance("pass through, wheel and deal") == "Bv Av / av dv / b^ c^ / C^ D^"
+  _ = practice.dance("centers pass through")
+  expect practice.refuse("dive through", "dive through").contains("are both girls.")
+  expect practice.dance("circle to a line") == "Bv Av cv bv / d^ a^ C^ D^"
+}
+
+test "after going through all twenty-seven calls, a short form that fits two asks which" {
+  var practice = Practice.new()
+  var shown = Set<Text>()
+  for _ in 0..27 {
+    _ = practice.press(down)
+    shown.add(practice.marked() else panic("no call is marked"))
+  }
+
+  expect shown.size == 27 and Figure.all.size == 27
+  _ = practice.press(escape)
+  expect practice.press("d\r").contains("Do you mean dosado or dive through?")
+  expect practice.picture() == diagrams.home and practice.app.sequence.calls.is_empty()
 }
