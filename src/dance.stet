@@ -91,6 +91,12 @@ pub fn after(floor: Floor, call: Call) -> Floor? {
   routine.floor
 }
 
+spec fn Routine.shows_floor(self) -> Bool { @beats.last()?.floor == @floor }
+
+spec fn can_meet(floor: Floor, who: Who) -> Bool {
+  floor.shape is :square or pairs.all_have_opposites(floor, who)
+}
+
 fn Routine.end_beat(edit self, swerve: Swerve) {
   @beats.push(Beat { floor: @floor, swerves: [swerve; 8] })
 }

@@ -11,14 +11,18 @@ pub data Waypoint { forward: i8, right: i8, turns: i8 }
 // Shows the move that has been made since `start`, with a beat to each waypoint and one to finish.
 // Those who move have the same number of waypoints.
 fn Routine.end_detour(edit self, start: Floor, path_of: fn(Dancer) -> List<Waypoint>) {
+  claim @floor == old @floor and @shows_floor()
+
   paths = arrays.map(Dancer.all, dancer => path_of(dancer))
   stops = paths.map(path => path.size).max() else 0
-  for leg in 0..=stops {
-    @beats.push(Beat {
-      floor: if leg < stops { start } else { @floor },
-      swerves: arrays.map(paths, path => Swerve.detour(path.get(leg - 1), path.get(leg))),
-    })
+  for stop in 0..stops {
+    previous = stop - 1
+    swerves = arrays.map(paths, path => Swerve.detour(path.get(previous), path.get(stop)))
+    @beats.push(Beat { floor: start, swerves })
   }
+
+  swerves = arrays.map(paths, path => Swerve.detour(path.last(), none))
+  @beats.push(Beat { floor: @floor, swerves })
 }
 
 // In a flutter wheel, the right-hand dancers turn by the right arm in the middle of their box.

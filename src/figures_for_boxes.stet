@@ -26,6 +26,8 @@ fn check_eight_chain(floor: Floor) {
 
 // Each four circle left three quarters, and then the circle opens toward the middle of the floor.
 fn Routine.circle_to_a_line(edit self) {
+  claim if succeeds { @shows_floor() }
+
   check_eight_chain(@floor)
   circles = boxes(@floor)
   for _ in 0..3 {
@@ -56,6 +58,8 @@ fn toward_other_line(floor: Floor, dancer: Dancer) -> Direction {
 }
 
 fn Routine.veer_left(edit self) {
+  claim if succeeds { @shows_floor() }
+
   check_eight_chain(@floor)
   for box in boxes(@floor) {
     @floor.exchange(box.inside_right, box.outside_left)
@@ -68,6 +72,8 @@ fn Routine.veer_left(edit self) {
 
 // The inside couples make an arch, and the outside couples draw together to go under it.
 fn Routine.dive_through(edit self) {
+  claim if succeeds { @shows_floor() }
+
   check_eight_chain(@floor)
   divers = boxes(@floor)
   var swerves = [Swerve.left; 8]
@@ -94,6 +100,8 @@ fn Routine.step_to_waves(edit self) {
 }
 
 fn Routine.swing_through(edit self) {
+  claim if succeeds { @shows_floor() }
+
   if is_in_eight_chain(@floor) {
     @step_to_waves()
   } else if not is_in_waves(@floor) {

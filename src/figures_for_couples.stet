@@ -4,6 +4,8 @@ part of dance
 type Hands = Int where 2 <= it <= 4
 
 fn Routine.square_through(edit self, who: Who, hands: Hands) {
+  claim if succeeds { @shows_floor() and can_meet(old @floor, who) }
+
   active = @step_in(who)
   opposites = pairs.facing(@floor, active)
   couples = pairs.couples(@floor, active)
@@ -34,6 +36,8 @@ fn left_hand_dancers(floor: Floor, who: Who) -> List<Pair> {
 }
 
 fn Routine.flutter_wheel(edit self, who: Who) {
+  claim if succeeds { @shows_floor() and can_meet(old @floor, who) }
+
   active = @step_in(who)
   start = @floor
   @wheel(left_hand_dancers(start, active))
@@ -46,6 +50,8 @@ fn Routine.flutter_wheel(edit self, who: Who) {
 
 // The right-hand dancers turn on their spots, and their partners come round beside them.
 fn Routine.lead_right(edit self, who: Who) {
+  claim if succeeds { @shows_floor() and can_meet(old @floor, who) }
+
   active = @step_in(who)
   start = @floor
   @exchange(left_hand_dancers(start, active))
@@ -67,6 +73,8 @@ fn normal_couples(floor: Floor, who: Who) -> List<Pair> {
 }
 
 fn Routine.right_and_left_through(edit self, who: Who) {
+  claim if succeeds { @shows_floor() and can_meet(old @floor, who) }
+
   active = @step_in(who)
   opposites = pairs.facing(@floor, active)
   couples = normal_couples(@floor, active)
@@ -76,6 +84,8 @@ fn Routine.right_and_left_through(edit self, who: Who) {
 }
 
 fn Routine.ladies_chain(edit self, who: Who) {
+  claim if succeeds { @shows_floor() }
+
   if @floor.shape is :square and who is :everyone { return @four_ladies_chain() }
 
   active = @step_in(who)
@@ -104,6 +114,8 @@ fn Routine.four_ladies_chain(edit self) {
 }
 
 fn Routine.bend_the_line(edit self) {
+  claim if succeeds { @shows_floor() }
+
   if not is_in_lines(@floor) { fail Refusal.not_in_lines }
 
   for (left, right) in pairs.couples(@floor, :everyone) {
@@ -121,6 +133,8 @@ fn Routine.bend_the_line(edit self) {
 }
 
 fn Routine.trade_by(edit self) {
+  claim if succeeds { @shows_floor() }
+
   if @floor.shape is :square { fail Refusal.trade_by_in_square }
   for dancer in Dancer.all {
     is_center = @floor.spot(dancer).is_central()

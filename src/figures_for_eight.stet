@@ -20,6 +20,8 @@ fn Routine.face_for_grand(edit self) {
 
 // Couples in lines stand half way between two walls, so they have half as far to go to the next.
 fn Routine.circle(edit self, step: Shift) {
+  claim if succeeds { @shows_floor() }
+
   if @floor.shape is not :square and not is_in_lines(@floor) { fail Refusal.no_ring }
   check_nobody_faces_out(@floor)
 
@@ -54,6 +56,8 @@ fn is_behind(floor: Floor, other: Dancer, dancer: Dancer) -> Bool {
 }
 
 fn Routine.allemande_left(edit self) {
+  claim if succeeds { @shows_floor() }
+
   corners = boys_with_neighbors(@floor, -1)
   for (boy, corner) in corners {
     if corner.is_boy { fail Refusal.corner_is_boy(boy, corner) }
@@ -74,6 +78,8 @@ fn Routine.allemande_left(edit self) {
 }
 
 fn Routine.right_and_left_grand(edit self) {
+  claim if succeeds { @shows_floor() }
+
   if @floor.shape is not :square { fail Refusal.not_in_square }
   start = @floor
   @face_for_grand()
@@ -109,6 +115,11 @@ fn check_can_promenade(floor: Floor) {
 
 // Couples who are already at their own walls go the whole way round.
 fn Routine.promenade(edit self) {
+  claim if succeeds { @shows_floor() }
+  claim if succeeds {
+    every (boy, girl) in partners { (old @floor).place(boy) / 2 == (old @floor).place(girl) / 2 }
+  }
+
   check_can_promenade(@floor)
   steps = 8 - @floor.place(:boy_a)
   for _ in 0..steps {

@@ -40,6 +40,8 @@ fn Routine.deal(edit self) {
 }
 
 fn Routine.wheel_and_deal(edit self) {
+  claim if succeeds { @shows_floor() }
+
   if not is_in_lines(@floor) { fail Refusal.not_in_lines }
   _ = pairs.couples(@floor, :everyone)
 
@@ -51,6 +53,8 @@ fn Routine.wheel_and_deal(edit self) {
 
 // This ends as wheel and deal does, but for the two couples in the center changing sides.
 fn Routine.ferris_wheel(edit self) {
+  claim if succeeds { @shows_floor() }
+
   if not is_in_two_faced_lines(@floor) { fail Refusal.not_two_faced }
 
   start = @floor

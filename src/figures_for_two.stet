@@ -7,12 +7,16 @@ fn Routine.pass(edit self, opposites: [Pair]) {
 }
 
 fn Routine.pass_through(edit self, who: Who) {
+  claim if succeeds { @shows_floor() and can_meet(old @floor, who) }
+
   active = @step_in(who)
   opposites = pairs.facing(@floor, active)
   @pass(opposites)
 }
 
 fn Routine.dosado(edit self, who: Who) {
+  claim if succeeds { @shows_floor() and can_meet(old @floor, who) }
+
   active = @step_in(who)
   opposites = pairs.facing(@floor, active)
   @pass(opposites)
@@ -20,6 +24,8 @@ fn Routine.dosado(edit self, who: Who) {
 }
 
 fn Routine.star_through(edit self, who: Who) {
+  claim if succeeds { @shows_floor() and can_meet(old @floor, who) }
+
   active = @step_in(who)
   opposites = pairs.facing(@floor, active)
   for (one, other) in opposites {
@@ -34,6 +40,8 @@ fn Routine.star_through(edit self, who: Who) {
 }
 
 fn Routine.trade(edit self, who: Who) {
+  claim if succeeds { @shows_floor() }
+
   traders = pairs.in_line(@floor, who)
 
   // Traders pass right shoulders, unless each has the other on their left.
@@ -64,6 +72,8 @@ fn runners(floor: Floor, who: Who) -> List<Pair> {
 
 // Each runner walks forward round the other, who slides sideways.
 fn Routine.run(edit self, who: Who) {
+  claim if succeeds { @shows_floor() }
+
   movers = runners(@floor, who)
   var swerves = [Swerve.straight; 8]
   for (runner, other) in movers {
@@ -80,11 +90,15 @@ fn is_on_left(floor: Floor, other: Dancer, dancer: Dancer) -> Bool {
 }
 
 fn Routine.half_sashay(edit self, who: Who) {
+  claim if succeeds { @shows_floor() }
+
   @exchange(pairs.couples(@floor, who))
   @end_beat(:right)
 }
 
 fn Routine.turn_back(edit self, who: Who) {
+  claim @shows_floor()
+
   for dancer in Dancer.all {
     if who.includes(@floor, dancer) { @turn_around(dancer) }
   }
