@@ -1,7 +1,7 @@
 // What each call does to the floor, beat by beat.
 import ./calls { Call }
 import ./dancers { Dancer, partners }
-import ./floor { Floor, Place, Shift, inward_from, shifted }
+import ./floor { Floor, Move, Place, Shift, inward_from, shifted }
 import ./formations {
   faces_in, faces_lengthwise, faces_middle, faces_out, is_in_eight_chain, is_in_lines,
   is_in_two_faced_lines, is_in_waves, is_middle_toward,

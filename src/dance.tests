@@ -123,7 +123,7 @@ test "dive through, under an arch of a boy and a girl" {
     == ". . . . / d> c> C< B< / D> A> a< b< / . . . ."
   two_girls_inside = ". Bv Av . / . b^ c^ . / . av dv . / . C^ D^ ."
   expect danced(two_girls_inside, :everyone, :dive_through) fails :inside_not_boy_and_girl(
-    :girl_b, :girl_c,
+    :girl_d, :girl_a,
   )
 }
 

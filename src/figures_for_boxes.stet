@@ -1,23 +1,31 @@
-// The figures that start from eight chain through position.
+// The figures that start from eight chain through position, where each half of the floor is a box
+// of an outside couple and an inside couple. When the floor is reshaped crosswise, each box opens
+// out into a line with the same seats.
+//
+//     boxes        lines
+//     . . . .      . 0 3 .
+//     1 0 3 2      . 1 2 .
+//     2 3 0 1      . 2 1 .
+//     . . . .      . 3 0 .
 part of dance
 
-// An outside couple, and the inside couple that it faces. Left and right are their own.
-data Box { inside_right: Dancer, outside_left: Dancer, outside_right: Dancer, inside_left: Dancer }
+const circle_a_quarter = Move { to: [3, 0, 1, 2], turns: [1, 1, 1, 1] }
+const open_the_circle = Move { turns: [-1, -1, 1, 1] }
+const veer = Move { to: [2, 0, 1, 3] }
+const dive = Move { to: [1, 0, 3, 2] }
+const outsides_trade = Move { to: [0, 2, 1, 3], turns: [0, 2, 2, 0] }
+const step_to_a_wave = Move { to: [1, 0, 2, 3] }
 
-// The four at each end of a floor that's wide or tall. When the floor changes to the other of those
-// shapes, each box opens out into a line, in the order of its fields.
-fn boxes(floor: Floor) -> [Box; 2] {
-  first: Place = if floor.shape is :wide { 1 } else { 3 }
-  [box_from(floor, first), box_from(floor, first + 4)]
+// The place of one box's seat 0. The other's is four places on.
+fn start_of_box(floor: Floor) -> Place {
+  if floor.shape is :wide { 1 } else { 3 }
 }
 
-fn box_from(floor: Floor, first: Place) -> Box {
-  Box {
-    inside_right: floor.dancer_in(first),
-    outside_left: floor.dancer_in(shifted(first, 1)),
-    outside_right: floor.dancer_in(shifted(first, 2)),
-    inside_left: floor.dancer_in(shifted(first, 3)),
-  }
+fn Routine.move_boxes(edit self, move: Move) { @move_halves(start_of_box(@floor), move) }
+
+fn Routine.move_halves(edit self, first: Place, move: Move) {
+  @floor.move_four(first, move)
+  @floor.move_four(shifted(first, 4), move)
 }
 
 fn check_eight_chain(floor: Floor) {
@@ -29,81 +37,55 @@ fn Routine.circle_to_a_line(edit self) {
   claim if succeeds { @shows_floor() }
 
   check_eight_chain(@floor)
-  circles = boxes(@floor)
   for _ in 0..3 {
-    for box in circles {
-      @floor.exchange(box.inside_right, box.outside_left)
-      @floor.exchange(box.inside_right, box.outside_right)
-      @floor.exchange(box.inside_right, box.inside_left)
-    }
-
-    for dancer in Dancer.all { @turn_right(dancer) }
+    @move_boxes(circle_a_quarter)
     @end_beat(:straight)
   }
 
+  @move_boxes(open_the_circle)
   @reshape_crosswise()
-  for dancer in Dancer.all { @floor.face(dancer, toward_other_line(@floor, dancer)) }
-
   @end_beat(:straight)
-}
-
-// The way that a dancer in one of two lines faces in order to see the other.
-fn toward_other_line(floor: Floor, dancer: Dancer) -> Direction {
-  spot = floor.spot(dancer)
-  if floor.shape is :wide {
-    return if spot.row == 1 { :south } else { :north }
-  }
-
-  if spot.column == 1 { :east } else { :west }
 }
 
 fn Routine.veer_left(edit self) {
   claim if succeeds { @shows_floor() }
 
   check_eight_chain(@floor)
-  for box in boxes(@floor) {
-    @floor.exchange(box.inside_right, box.outside_left)
-    @floor.exchange(box.inside_right, box.outside_right)
-  }
-
+  @move_boxes(veer)
   @reshape_crosswise()
   @end_beat(:straight)
 }
 
-// The inside couples make an arch, and the outside couples draw together to go under it.
 fn Routine.dive_through(edit self) {
   claim if succeeds { @shows_floor() }
 
   check_eight_chain(@floor)
-  divers = boxes(@floor)
-  var swerves = [Swerve.left; 8]
-  for box in divers {
-    if box.inside_left.is_boy == box.inside_right.is_boy {
-      fail Refusal.inside_not_boy_and_girl(box.inside_left, box.inside_right)
-    }
-
-    @floor.exchange(box.outside_left, box.inside_right)
-    @floor.exchange(box.outside_right, box.inside_left)
-    swerves[Int(box.outside_left)] = :right
-    swerves[Int(box.inside_right)] = :right
-  }
-
+  swerves = arches(@floor)
+  @move_boxes(dive)
   @beats.push(Beat { floor: @floor, swerves })
-  for box in divers { @wheel([(box.inside_left, box.inside_right)]) }
+  @move_boxes(outsides_trade)
   @end_beat(:left)
 }
 
-fn Routine.step_to_waves(edit self) {
-  for box in boxes(@floor) { @floor.exchange(box.inside_right, box.outside_left) }
-  @reshape_crosswise()
-  @end_beat(:straight)
+// Each inside couple draws apart to make an arch, and the outside couple draws together under it.
+fn arches(floor: Floor) -> [Swerve; 8] {
+  var swerves = [Swerve.left; 8]
+  for (left, right) in pairs.couples(floor, :centers) {
+    if left.is_boy == right.is_boy { fail Refusal.inside_not_boy_and_girl(left, right) }
+    swerves[Int(right)] = :right
+    swerves[Int(pairs.opposite_of(floor, :everyone, right))] = :right
+  }
+
+  swerves
 }
 
 fn Routine.swing_through(edit self) {
   claim if succeeds { @shows_floor() }
 
   if is_in_eight_chain(@floor) {
-    @step_to_waves()
+    @move_boxes(step_to_a_wave)
+    @reshape_crosswise()
+    @end_beat(:straight)
   } else if not is_in_waves(@floor) {
     fail Refusal.no_waves
   }

@@ -1,41 +1,30 @@
-// The figures in which the couples of two lines wheel half way round.
+// The figures in which the couples of two lines wheel half way round. Each line folds into a box,
+// with the seats that are drawn in figures_for_boxes.stet. Left and right are as they'd be if the
+// whole line faced in.
 part of dance
 
-// The two dancers at one end of a line of four.
-data Wing { end: Dancer, center: Dancer }
+const deal_left_inside = Move { to: [3, 0, 2, 1], turns: [2, 2, 2, 2] }
+const deal_right_inside = Move { to: [2, 1, 3, 0], turns: [2, 2, 2, 2] }
+const centers_change = Move { to: [0, 2, 1, 3] }
 
-// Left and right are as they'd be if the whole line faced in.
-data Line { left: Wing, right: Wing }
-
-fn lines(floor: Floor) -> [Line; 2] {
-  first: Place = if floor.shape is :tall { 1 } else { 3 }
-  [line_from(floor, first), line_from(floor, first + 4)]
+// The place of one line's seat 0. The other's is four places on.
+fn start_of_line(floor: Floor) -> Place {
+  if floor.shape is :wide { 3 } else { 1 }
 }
 
-fn line_from(floor: Floor, first: Place) -> Line {
-  Line {
-    left: Wing { end: floor.dancer_in(first), center: floor.dancer_in(shifted(first, 1)) },
-    right: Wing {
-      center: floor.dancer_in(shifted(first, 2)),
-      end: floor.dancer_in(shifted(first, 3)),
-    },
-  }
+// A couple that faces in wheels to the inside, and one that faces out wheels to the outside. If
+// they both face one way, having the right-hand one in front puts seats 0 and 1 on the inside.
+fn deal_for(floor: Floor, first: Place) -> Move {
+  left_faces_in = faces_middle(floor, floor.dancer_in(first))
+  right_faces_in = faces_middle(floor, floor.dancer_in(shifted(first, 3)))
+  if right_faces_in and not left_faces_in { deal_right_inside } else { deal_left_inside }
 }
 
-// Folds each line into two couples, one behind the other, on its own half of the floor.
 fn Routine.deal(edit self) {
-  start = @floor
-  for line in lines(start) {
-    // A couple that faces in wheels into the center, and one that faces out wheels to the outside.
-    // If they'd both go the same way, having the right-hand one in front puts the left in the
-    // center.
-    right_goes_in = faces_middle(start, line.right.end) and not faces_middle(start, line.left.end)
-    (inner, outer) = if right_goes_in { (line.right, line.left) } else { (line.left, line.right) }
-    @floor.exchange(inner.end, inner.center)
-    @floor.exchange(inner.end, outer.end)
-  }
-
-  for dancer in Dancer.all { @turn_around(dancer) }
+  first = start_of_line(@floor)
+  (one, other) = (deal_for(@floor, first), deal_for(@floor, shifted(first, 4)))
+  @floor.move_four(first, one)
+  @floor.move_four(shifted(first, 4), other)
   @reshape_crosswise()
 }
 
@@ -51,7 +40,7 @@ fn Routine.wheel_and_deal(edit self) {
   @end_detour(start, dancer => dealing_path(start, ended, dancer))
 }
 
-// This ends as wheel and deal does, but for the two couples in the center changing sides.
+// This ends as wheel and deal does, but for the two inside couples changing sides.
 fn Routine.ferris_wheel(edit self) {
   claim if succeeds { @shows_floor() }
 
@@ -59,8 +48,6 @@ fn Routine.ferris_wheel(edit self) {
 
   start = @floor
   @deal()
-  [one, other] = boxes(@floor)
-  @floor.exchange(one.inside_left, other.inside_right)
-  @floor.exchange(one.inside_right, other.inside_left)
+  @move_halves(start_of_line(@floor), centers_change)
   @end_detour(start, dancer => ferris_path(start, dancer))
 }

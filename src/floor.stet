@@ -1,8 +1,9 @@
 // Where the dancers stand, and which way they face.
 //
 // There are always eight places around the middle of the floor, with a dancer in each. A call can
-// only exchange two dancers, move everyone round, or change the shape that the places make. None of
-// those can put two dancers on one spot, so no call can, including one that's added later.
+// only exchange two dancers, reorder four, move everyone round, or change the shape that the places
+// make. None of those can put two dancers on one spot, so no call can, including one that's added
+// later.
 import arrays
 import ./dancers { Dancer }
 import ./grid { Direction, Spot }
@@ -61,6 +62,27 @@ pub table inward_from(place: Place) -> Direction {
 pub type Shift = Int where -8 < it < 8
 
 pub fn shifted(place: Place, shift: Shift) -> Place { Place((Int(place) + shift).floor_mod(8)) }
+
+// One of four places that are next to each other, counted counterclockwise.
+pub type Seat = Int where 0 <= it < 4
+
+// For whoever is in each seat, the seat that they go to, and their quarter turns to the right.
+pub data Move { to: [Seat; 4] = [0, 1, 2, 3], turns: [i8; 4] = [0; 4] }
+  where every i in 0..4 {
+    every j in 0..4 { i == j or to[i] != to[j] }
+  }
+
+fn seat_of(place: Place, first: Place) -> Seat? { Seat.of(shifted(place, -Int(first))) }
+
+fn Move.place_after(self, first: Place, place: Place) -> Place {
+  seat = seat_of(place, first) else return place
+  shifted(first, @to[seat])
+}
+
+fn Move.turns_at(self, first: Place, place: Place) -> i8 {
+  seat = seat_of(place, first) else return 0
+  @turns[seat]
+}
 
 // Both arrays are in the order of `Dancer.all`.
 pub type Floor { pub readonly shape: Shape, places: [Place; 8], facings: [Direction; 8] }
@@ -122,6 +144,25 @@ pub fn Floor.move_round(edit self, shift: Shift) {
   var moved = @places
   for at, place in @places { moved[at] = shifted(place, shift) }
   @places = moved
+}
+
+// Moves the dancers in the four places that run counterclockwise from `first`.
+pub fn Floor.move_four(edit self, first: Place, move: Move) {
+  claim @shape == old @shape
+  claim every dancer: Dancer {
+    @place(dancer) == move.place_after(first, (old self).place(dancer))
+      and @facing(dancer)
+        == (old self).facing(dancer).turned(move.turns_at(first, (old self).place(dancer)))
+  }
+
+  var moved = @places, turned = @facings
+  for at, place in @places {
+    moved[at] = move.place_after(first, place)
+    turned[at] = @facings[at].turned(move.turns_at(first, place))
+  }
+
+  @places = moved
+  @facings = turned
 }
 
 pub fn Floor.reshape(edit self, shape: Shape) { @shape = shape }

@@ -13,6 +13,11 @@ pub fn Direction.is_parallel_to(self, other: Direction) -> Bool {
   self == other or self == other.opposite
 }
 
+// Turns by quarters to the right, or to the left if they're negative.
+pub fn Direction.turned(self, quarters: i8) -> Direction {
+  Direction.all[(Int(self) + quarters).floor_mod(4)]
+}
+
 pub const size = 4
 
 pub type Coordinate = Int where 0 <= it < size

@@ -79,7 +79,7 @@ fn pose_at(floor: Floor, dancer: Dancer, waypoint: Waypoint?) -> Pose {
   Pose {
     column: F64(spot.column) + F64(east) / 4.0,
     row: F64(spot.row) + F64(south) / 4.0,
-    facing: Direction.all[(Int(ahead) + point.turns).floor_mod(4)],
+    facing: ahead.turned(point.turns),
   }
 }
 
