@@ -16,6 +16,7 @@ part figures_for_boxes
 part figures_for_lines
 part figures_for_eight
 part detours
+part couples_proof
 
 // Which way dancers swerve from the straight path, to get round each other. A detour's leg goes
 // from one waypoint to the next, where none stands for the dancer's own spot.
@@ -45,6 +46,13 @@ pub fn perform(floor: Floor, call: Call) -> Routine {
   // A promenade can't be used to skip the work of finding partners.
   claim if succeeds and call.figure is :promenade {
     every (boy, girl) in partners { floor.place(boy) / 2 == floor.place(girl) / 2 }
+  }
+
+  // **These calls never part a couple, or change which of the two is on the left.**
+  claim if succeeds
+      and call.figure is :circle_to_a_line | :veer_left | :dive_through | :wheel_and_deal
+        | :ferris_wheel {
+    keeps_couples(floor, result.floor)
   }
 
   if call.figure.takes_all_eight and call.who is not :everyone { fail Refusal.takes_all_eight }
@@ -158,6 +166,9 @@ fn Routine.step_in(edit self, who: Who) -> Who {
 
 // If the centers have finished sideways to the ends, they step out to the two empty walls.
 fn Routine.square_up(edit self) {
+  claim if (old self).shows_floor() { @shows_floor() }
+  claim keeps_all_side_by_side(old @floor, @floor)
+
   if @floor.shape is :square { return }
   if Dancer.all.all(
     dancer => @floor.spot(dancer).is_central() != faces_lengthwise(@floor, dancer)

@@ -9,7 +9,7 @@
 //     . . . .      . 3 0 .
 part of dance
 
-const circle_a_quarter = Move { to: [3, 0, 1, 2], turns: [1, 1, 1, 1] }
+const quarter_circle = Move { to: [3, 0, 1, 2], turns: [1, 1, 1, 1] }
 const open_the_circle = Move { turns: [-1, -1, 1, 1] }
 const veer = Move { to: [2, 0, 1, 3] }
 const dive = Move { to: [1, 0, 3, 2] }
@@ -21,11 +21,20 @@ fn start_of_box(floor: Floor) -> Place {
   if floor.shape is :wide { 1 } else { 3 }
 }
 
-fn Routine.move_boxes(edit self, move: Move) { @move_halves(start_of_box(@floor), move) }
+fn Routine.move_boxes(edit self, move: Move) {
+  claim @floor.shape == old @floor.shape
+  claim have_both_moved(old @floor, @floor, start_of_box(@floor), move)
 
-fn Routine.move_halves(edit self, first: Place, move: Move) {
-  @floor.move_four(first, move)
-  @floor.move_four(shifted(first, 4), move)
+  @move_halves(start_of_box(@floor), move, move)
+}
+
+fn Routine.move_halves(edit self, first: Place, one: Move, other: Move) {
+  claim @floor.shape == old @floor.shape
+  claim has_moved(old @floor, @floor, first, one)
+  claim has_moved(old @floor, @floor, shifted(first, 4), other)
+
+  @floor.move_four(first, one)
+  @floor.move_four(shifted(first, 4), other)
 }
 
 fn check_eight_chain(floor: Floor) {
@@ -35,20 +44,29 @@ fn check_eight_chain(floor: Floor) {
 // Each four circle left three quarters, and then the circle opens toward the middle of the floor.
 fn Routine.circle_to_a_line(edit self) {
   claim if succeeds { @shows_floor() }
+  claim if succeeds { keeps_couples(old @floor, @floor) }
 
   check_eight_chain(@floor)
-  for _ in 0..3 {
-    @move_boxes(circle_a_quarter)
-    @end_beat(:straight)
-  }
-
+  @circle_a_quarter()
+  @circle_a_quarter()
+  @circle_a_quarter()
   @move_boxes(open_the_circle)
   @reshape_crosswise()
+  proof circling(old @floor, @floor)
+  @end_beat(:straight)
+}
+
+fn Routine.circle_a_quarter(edit self) {
+  claim @floor.shape == old @floor.shape
+  claim have_both_moved(old @floor, @floor, start_of_box(@floor), quarter_circle)
+
+  @move_boxes(quarter_circle)
   @end_beat(:straight)
 }
 
 fn Routine.veer_left(edit self) {
   claim if succeeds { @shows_floor() }
+  claim if succeeds { keeps_couples(old @floor, @floor) }
 
   check_eight_chain(@floor)
   @move_boxes(veer)
@@ -58,12 +76,14 @@ fn Routine.veer_left(edit self) {
 
 fn Routine.dive_through(edit self) {
   claim if succeeds { @shows_floor() }
+  claim if succeeds { keeps_couples(old @floor, @floor) }
 
   check_eight_chain(@floor)
   swerves = arches(@floor)
   @move_boxes(dive)
   @beats.push(Beat { floor: @floor, swerves })
   @move_boxes(outsides_trade)
+  proof diving(old @floor, @floor)
   @end_beat(:left)
 }
 

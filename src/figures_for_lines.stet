@@ -21,21 +21,23 @@ fn deal_for(floor: Floor, first: Place) -> Move {
 }
 
 fn Routine.deal(edit self) {
+  claim have_both_dealt(old @floor, @floor)
+
   first = start_of_line(@floor)
-  (one, other) = (deal_for(@floor, first), deal_for(@floor, shifted(first, 4)))
-  @floor.move_four(first, one)
-  @floor.move_four(shifted(first, 4), other)
+  @move_halves(first, deal_for(@floor, first), deal_for(@floor, shifted(first, 4)))
   @reshape_crosswise()
 }
 
 fn Routine.wheel_and_deal(edit self) {
   claim if succeeds { @shows_floor() }
+  claim if succeeds { keeps_couples(old @floor, @floor) }
 
   if not is_in_lines(@floor) { fail Refusal.not_in_lines }
   _ = pairs.couples(@floor, :everyone)
 
   start = @floor
   @deal()
+  proof dealing(start, @floor)
   ended = @floor
   @end_detour(start, dancer => dealing_path(start, ended, dancer))
 }
@@ -43,11 +45,15 @@ fn Routine.wheel_and_deal(edit self) {
 // This ends as wheel and deal does, but for the two inside couples changing sides.
 fn Routine.ferris_wheel(edit self) {
   claim if succeeds { @shows_floor() }
+  claim if succeeds { keeps_couples(old @floor, @floor) }
 
   if not is_in_two_faced_lines(@floor) { fail Refusal.not_two_faced }
 
   start = @floor
   @deal()
-  @move_halves(start_of_line(@floor), centers_change)
+  proof dealing(start, @floor)
+  spec dealt = @floor
+  @move_halves(start_of_line(@floor), centers_change, centers_change)
+  proof changing_centers(dealt, @floor)
   @end_detour(start, dancer => ferris_path(start, dancer))
 }

@@ -118,6 +118,11 @@ pub spec fn are_side_by_side(floor: Floor, one: Dancer, other: Dancer) -> Bool {
     and floor.spot(one).distance_to(floor.spot(other), facing.right).abs() == 1
 }
 
+pub spec fn are_left_and_right(floor: Floor, left: Dancer, right: Dancer) -> Bool {
+  are_side_by_side(floor, left, right)
+    and floor.spot(left).distance_to(floor.spot(right), floor.facing(left).right) > 0
+}
+
 // Pairs up called dancers who are side by side and face the same way. The one on the left is first.
 pub fn couples(floor: Floor, who: Who) -> List<Pair> {
   claim succeeds
