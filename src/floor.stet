@@ -122,10 +122,8 @@ pub fn Floor.dancer_in(self, place: Place) -> Dancer {
   claim never panics
   claim @place(result) == place
 
-  prove @places.all_distinct(taken => Int(taken))
   proof pigeonhole_in_range(@places, taken => Int(taken), 0, 8)
   prove any taken in @places { Int(taken) == Int(place) }
-  prove @places.has(place)
   Dancer.all[@places.find(place) else panic("eight dancers fill the eight places")]
 }
 
