@@ -22,7 +22,7 @@ None.
 - A circle always stops at the next wall.
 - "heads" means couples A and C, and in a square, boys A and C with whoever shares their walls. The sides are the other four.
 - Home means that everyone is on their own spot and facing in.
-- A session opens on an easy scramble. The shortest way home is 2 calls on easy, 3 or 4 on medium, and 5 to 7 on hard.
+- A session opens on an easy scramble. The shortest way home is 2 calls on easy, 3 or 4 on medium, and 5 to 7 on hard. Easy and medium scrambles keep everyone in couples all the way, so only hard ones are mixed with swing through and run.
 - Dancers who face across the square step into the middle for a call that needs them face to face. If only some of those called face in, the refusal names one who doesn't. Centers who finish a call with an empty wall before or behind them step out to it, unless the ends stand as in lines.
 - Square through with no number, or with 4, is four hands however it's shortened, and is listed without a number. With 2 or 3, in digits or words, it stops after that many hands, without turning. Other numbers aren't understood.
 - Square through 2 and 3, flutter wheel and lead right are accepted just where square through is, for the same dancers. In a flutter wheel (or "flutterwheel") the two left-hand dancers change spots, and end facing the other couple. In lead right each couple wheels a quarter right, and ends back to back with the other.
@@ -46,7 +46,7 @@ None.
 - A short form that fits two calls asks which I mean. That includes "all l", which could be allemande left or a call for all, such as lead right.
 - "all" and "ladies" on their own are short for allemande left and ladies chain, which they begin. Any other word for the dancers needs a call after it.
 - Whenever the floor has no room for all eight dancers with their arrows, where they are at that moment, it says in their place that the window is too small. If those words are cramped there, they also cover the heading. The keys go on working, and a larger window brings the floor back. Dancers who are passing may cover each other for a moment, at any size.
-- In the picture, the boys stand still during a ladies chain.
+- In the picture, the boys stand still during a ladies chain, and every hand of a square through passes right shoulders.
 - A call takes effect at once. One that's entered while the dancers are still moving cuts that animation short.
 - Calling can go on after the dancers are home, and the sequence can be saved whenever they're home again. Hints don't stop it from being saved.
 - A note that the file already holds isn't added again.
