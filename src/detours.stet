@@ -2,8 +2,6 @@
 // picture, and don't decide where anyone ends.
 part of dance
 
-import arrays
-
 // A point on a dancer's way. It's measured from the spot that they left and the way that they faced
 // there, in quarters of a spot, and in quarter turns to the right.
 pub data Waypoint { forward: i8, right: i8, turns: i8 }
@@ -13,16 +11,22 @@ pub data Waypoint { forward: i8, right: i8, turns: i8 }
 fn Routine.end_detour(edit self, start: Floor, path_of: fn(Dancer) -> List<Waypoint>) {
   claim @floor == old @floor and @shows_floor()
 
-  paths = arrays.map(Dancer.all, dancer => path_of(dancer))
+  paths = Dancer.all.map(dancer => path_of(dancer))
   stops = paths.map(path => path.size).max() else 0
   for stop in 0..stops {
-    previous = stop - 1
-    swerves = arrays.map(paths, path => Swerve.detour(path.get(previous), path.get(stop)))
-    @beats.push(Beat { floor: start, swerves })
+    @beats.push(Beat { floor: start, swerves: legs_to(paths, stop) })
   }
 
-  swerves = arrays.map(paths, path => Swerve.detour(path.last(), none))
-  @beats.push(Beat { floor: @floor, swerves })
+  @beats.push(Beat { floor: @floor, swerves: legs_to(paths, stops) })
+}
+
+// Each dancer's leg to their waypoint of that number, or after the last, to their spot.
+fn legs_to(paths: [List<Waypoint>], stop: Int) -> [Swerve; 8] {
+  require paths.size == 8, stop >= 0
+
+  var legs = [Swerve.straight; 8]
+  for at, path in paths { legs[at] = :detour(path.get(stop - 1), path.get(stop)) }
+  legs
 }
 
 // In a flutter wheel, the right-hand dancers turn by the right arm in the middle of their box.

@@ -4,7 +4,6 @@
 // only exchange two dancers, reorder four, move everyone round, or change the shape that the places
 // make. None of those can put two dancers on one spot, so no call can, including one that's added
 // later.
-import arrays
 import ./dancers { Dancer }
 import ./grid { Direction, Spot }
 
@@ -38,11 +37,14 @@ table spot_at(shape: Shape, place: Place) -> Spot {
   _     | 7 => Spot { column: 0, row: 2 }
 }
 
-const all_places: [Place; 8] = [0, 1, 2, 3, 4, 5, 6, 7]
+fn spots_in(shape: Shape) -> [Spot; 8] {
+  var found = [spot_at(shape, 0); 8]
+  for place in 1..8 { found[place] = spot_at(shape, Place(place)) }
+  found
+}
 
 // A search asks where dancers are millions of times, so each shape has a lookup each way.
-const spots: [[Spot; 8]; 3] =
-  arrays.map(Shape.all, shape => arrays.map(all_places, place => spot_at(shape, place)))
+const spots: [[Spot; 8]; 3] = [spots_in(:square), spots_in(:wide), spots_in(:tall)]
 
 const places_on_grid: [[[Place?; 4]; 4]; 3] = [
   [[none, 5, 4, none], [6, none, none, 3], [7, none, none, 2], [none, 0, 1, none]],
