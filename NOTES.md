@@ -14,9 +14,11 @@ None.
 8. No key drops my round until I press Enter on a round's number, or quit.
 9. Lead right, circle to a line, veer left, dive through, wheel and deal and ferris wheel never part a couple that dances them. The same two end side by side, facing the same way, with the same one on the left.
 10. A call is listed, hinted and saved in words that dance that same call when I type them, and my old notes still work.
+11. Wherever star through is accepted, slide through is accepted for the same dancers, and leaves everyone just where star through does.
+12. In a slide through, a boy always ends a quarter turn to his right, and a girl a quarter turn to her left.
 
 ## Other rules
-- The calls are the twenty-seven in the list on the screen. Hints, scrambles and shortest ways use them all, and a hint or a new round takes under a second.
+- The calls are the twenty-eight in the list on the screen. Hints, scrambles and shortest ways use them all, and a hint or a new round takes under a second.
 - The list shows a page of sixteen calls at a time, and says how many more there are. It turns to the page that has the call being typed.
 - Left and right are the dancers' own. A couple may be of either sex, unless a rule here says otherwise.
 - A circle always stops at the next wall.
@@ -24,6 +26,7 @@ None.
 - Home means that everyone is on their own spot and facing in.
 - A session opens on an easy scramble. The shortest way home is 2 calls on easy, 3 or 4 on medium, and 5 to 7 on hard. Easy and medium scrambles keep everyone in couples all the way, so only hard ones are mixed with swing through and run.
 - Dancers who face across the square step into the middle for a call that needs them face to face. If only some of those called face in, the refusal names one who doesn't. Centers who finish a call with an empty wall before or behind them step out to it, unless the ends stand as in lines.
+- Slide through (or "slide thru") is accepted just where pass through is, for the same dancers. Each two pass right shoulders and change spots, and then each turns by rule 12, whoever they faced. So two boys, or two girls, end facing opposite ways. Star through needs a boy facing a girl.
 - Square through with no number, or with 4, is four hands however it's shortened, and is listed without a number. With 2 or 3, in digits or words, it stops after that many hands, without turning. Other numbers aren't understood.
 - Square through 2 and 3, flutter wheel and lead right are accepted just where square through is, for the same dancers. In a flutter wheel (or "flutterwheel") the two left-hand dancers change spots, and end facing the other couple. In lead right each couple wheels a quarter right, and ends back to back with the other.
 - Circle to a line, veer left, dive through and swing through are for everyone, from eight chain through position.
