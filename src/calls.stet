@@ -29,6 +29,7 @@ pub table Figure         | title: Str               | takes_all_eight: Bool {
   wheel_and_deal         | "wheel and deal"         | true
   ferris_wheel           | "ferris wheel"           | true
   run                    | "run"                    | false
+  slide_through          | "slide through"          | false
 }
 
 // Each says where the figure starts from, and then what the dancers do.
@@ -60,6 +61,7 @@ pub table explanation(figure: Figure) -> Str {
   :wheel_and_deal         => "Lines made of couples: each wheels half way, toward its line's middle. If both faced one way, the right-hand one ends in front. If not, they face."
   :ferris_wheel           => "Two-faced lines: couples facing out wheel and deal. Those facing in pass to the far half of the center, and wheel to face each other."
   :run                    => "Call one of each two who would trade, as in boys run. They change spots, and only the one who was called turns around."
+  :slide_through          => "Face to face: pass right shoulders. Then each boy turns a quarter right, and each girl a quarter left, whoever they faced."
 }
 
 pub data Call { who: Who = :everyone, figure: Figure }

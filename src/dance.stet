@@ -3,7 +3,7 @@ import ./calls { Call }
 import ./dancers { Dancer, partners }
 import ./floor { Floor, Move, Place, Shift, inward_from, shifted }
 import ./formations {
-  faces_in, faces_lengthwise, faces_middle, faces_out, is_in_eight_chain, is_in_lines,
+  faces_in, faces_lengthwise, faces_middle, faces_out, is_dead_end, is_in_eight_chain, is_in_lines,
   is_in_two_faced_lines, is_in_waves, is_middle_toward,
 }
 import ./grid { Direction }
@@ -38,7 +38,8 @@ pub fn perform(floor: Floor, call: Call) -> Routine {
   // Nobody is sent to meet a dancer who isn't there. In a square they may step in first.
   claim if floor.shape is not :square and not pairs.all_have_opposites(floor, call.who) {
     if call.figure is :pass_through | :star_through | :right_and_left_through | :square_through
-        | :dosado | :square_through_2 | :square_through_3 | :flutter_wheel | :lead_right {
+        | :dosado | :square_through_2 | :square_through_3 | :flutter_wheel | :lead_right
+        | :slide_through {
       fails
     }
   }
@@ -87,9 +88,13 @@ pub fn perform(floor: Floor, call: Call) -> Routine {
     :wheel_and_deal => routine.wheel_and_deal()
     :ferris_wheel => routine.ferris_wheel()
     :run => routine.run(call.who)
+    :slide_through => routine.slide_through(call.who)
   }
 
   routine.square_up()
+
+  // There must always be a way home. Only a slide through could leave the dancers without one.
+  if is_dead_end(routine.floor) { fail Refusal.no_way_home }
   routine
 }
 

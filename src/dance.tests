@@ -36,6 +36,50 @@ test "star through" {
   ) fails :not_boy_and_girl(:boy_a, :boy_d)
 }
 
+test "slide through turns boys right and girls left, whoever they faced" {
+  expect danced(home, :heads, :slide_through) == ". . . . / D> A> a< b< / d> c> C< B< / . . . ."
+  expect danced(". . . . / D> C< c> b< / d> a< A> B< / . . . .", :everyone, :slide_through)
+    == ". . . . / C^ Dv bv c^ / av d^ B^ Av / . . . ."
+  expect danced(lines_facing_out, :everyone, :slide_through) fails :facing_nobody(:boy_a)
+  expect danced(home, :everyone, :slide_through) fails :would_collide
+}
+
+test "slide through steps in from a square, and out to an empty wall" {
+  boys_face_boys = ". Cv cv . / D> . . b< / d> . . B< / . A^ a^ ."
+  in_the_middle = danced(boys_face_boys, :heads, :slide_through)
+  expect in_the_middle == ". . . . / D> A> a< b< / d> C< c> B< / . . . ."
+  expect danced(danced(home, :heads, :slide_through), :centers, :slide_through)
+    == danced(home, :heads, :right_and_left_through)
+}
+
+test "a slide through that would leave no way home is refused, though half of it can be danced" {
+  start = ". C> B< . / . bv av . / . c^ d^ . / . D> A< ."
+  expect danced(start, :everyone, :slide_through) fails :no_way_home
+  boys_slid = danced(start, :boys, :slide_through)
+  expect boys_slid == ". B^ Cv . / . bv av . / . c^ d^ . / . A^ Dv ."
+  expect danced(boys_slid, each(:girls, :centers), :slide_through) fails :no_way_home
+}
+
+// Whether each who was called has turned a quarter, a boy to his right and a girl to her left.
+fn have_turned_by_sex(before: Floor, ended: Floor, who: Who) -> Bool {
+  Dancer.all.all(dancer => {
+    quarters: i8 = if not who.includes(before, dancer) { 0 } else if dancer.is_boy { 1 } else { -1 }
+    ended.facing(dancer) == before.facing(dancer).turned(quarters)
+  })
+}
+
+test "from every position, slide through stands in for star through, and turns each by their sex" {
+  set_time_limit(120s)
+  for floor, _ in reachable_floors() {
+    for who in Who.all {
+      slid = after(floor, Call { who, figure: :slide_through })
+      starred = after(floor, Call { who, figure: :star_through })
+      expect starred is none or slid == starred
+      if slid is some(ended) { expect have_turned_by_sex(floor, ended, who) }
+    }
+  }
+}
+
 test "trade" {
   expect danced(home, :sides, :trade) == ". cv Cv . / d< . . B> / D< . . b> / . A^ a^ ."
   expect danced(waves, :centers, :trade) == ". . . . / d^ cv D^ Cv / A^ Bv a^ bv / . . . ."

@@ -30,6 +30,22 @@ fn Routine.star_through(edit self, who: Who) {
   opposites = pairs.facing(@floor, active)
   for (one, other) in opposites {
     if one.is_boy == other.is_boy { fail Refusal.not_boy_and_girl(one, other) }
+  }
+
+  @slide(opposites)
+}
+
+fn Routine.slide_through(edit self, who: Who) {
+  claim if succeeds { @shows_floor() and can_meet(old @floor, who) }
+
+  active = @step_in(who)
+  opposites = pairs.facing(@floor, active)
+  @slide(opposites)
+}
+
+// Each two pass, and the boys turn right and the girls left.
+fn Routine.slide(edit self, opposites: [Pair]) {
+  for (one, other) in opposites {
     for dancer in [one, other] {
       facing = @floor.facing(dancer)
       @floor.face(dancer, if dancer.is_boy { facing.right } else { facing.left })

@@ -60,6 +60,17 @@ pub fn is_in_eight_chain(floor: Floor) -> Bool {
     )
 }
 
+// Whether each wall of a square has two boys or two girls, one facing in and one out. They can only
+// trade or turn back, and no word calls one of the two without the other, so it stays that way.
+pub fn is_dead_end(floor: Floor) -> Bool {
+  floor.shape is :square and Dancer.all.all(dancer => {
+    other = floor.dancer_in(floor.place(dancer) ^ 1)
+    other.is_boy == dancer.is_boy
+      and (faces_in(floor, dancer) and faces_out(floor, other)
+        or faces_out(floor, dancer) and faces_in(floor, other))
+  })
+}
+
 // What a caller would call this formation.
 pub fn name(floor: Floor) -> Str {
   if floor.is_home() { return "Home" }

@@ -174,6 +174,7 @@ fn my_part(set: Bodies, called: [Bool], figure: Figure, me: Int) -> Body? {
     :pass_through => provided(opposite(set, called, me) is not none, body.walk(1))
     :star_through =>
       provided(is_boy(try opposite(set, called, me)) != is_boy(me), body.walk(1).turn(hand))
+    :slide_through => provided(opposite(set, called, me) is not none, body.walk(1).turn(hand))
     :square_through => {
       _ = try opposite(set, called, me)
       body.turn(-(try couple_side(set, called, me)))
@@ -307,14 +308,29 @@ pub fn is_like_square_through(figure: Figure) -> Bool {
   figure is :square_through | :square_through_2 | :square_through_3 | :flutter_wheel | :lead_right
 }
 
+// Whether they're in a square, each beside one of their own sex who faces the other way.
+pub fn is_square_of_opposed_pairs(set: Bodies) -> Bool {
+  is_square(set) and everyone.all(me => {
+    beside = set.find(set[me].walk(0, set[me].inward()).turn(2))
+    beside is some(other) and is_boy(other) == is_boy(me)
+  })
+}
+
 // Returns none if the call has to be refused.
 pub fn after(before: Bodies, call: Call) -> Bodies? {
+  ended = try after_steps(before, call)
+  if call.figure is :slide_through and is_square_of_opposed_pairs(ended) { none } else { ended }
+}
+
+// Where the call's steps lead, with or without a way home, or none if they can't be danced.
+pub fn after_steps(before: Bodies, call: Call) -> Bodies? {
   if is_for_all(call.figure) and call.who is not :everyone { return none }
   if is_square(before) and call.who is :centers | :ends { return none }
   called = everyone.map(me => is_called(before, call.who, me))
 
   var set = before
   needs_to_meet = call.figure is :pass_through | :dosado | :star_through | :right_and_left_through
+      | :slide_through
     or is_like_square_through(call.figure)
     or (call.figure is :ladies_chain and call.who is not :everyone)
   if needs_to_meet

@@ -28,6 +28,7 @@ pub type Refusal =
   | not_two_faced
   | no_pairs_to_run
   | not_one_runner(Dancer, Dancer)
+  | no_way_home
 
 pub fn Refusal.reason(self) -> Text {
   claim not result.is_empty()
@@ -66,5 +67,6 @@ pub fn Refusal.reason(self) -> Text {
       "Run pairs off all eight as a trade does, but some have nobody in line with them."
     :not_one_runner(one, other) =>
       "Call exactly one of each pair. {one.badge()} and {other.badge()} are a pair."
+    :no_way_home => "It would leave two boys or two girls at each wall, facing opposite ways, and no calls in the list lead home from there."
   }
 }

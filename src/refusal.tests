@@ -1,4 +1,5 @@
 // Reads each refusal as the caller does, from its words alone, and asks the model whether it's so.
+import ./calls { Call, all_calls }
 import ./dance
 import ./diagrams { bodies, sketch }
 import ./model { Bodies, at_wall, eighth, everyone, is_boy, is_called, is_lines, is_square }
@@ -35,6 +36,7 @@ table Sentence    | words: Str {
   no_two_faced    | "The dancers aren't in two-faced lines, where each line has one couple facing in and one facing out."
   no_pairs        | "Run pairs off all eight as a trade does, but some have nobody in line with them."
   two_runners     | "Call exactly one of each pair. * and * are a pair."
+  no_way_home     | "It would leave two boys or two girls at each wall, facing opposite ways, and no calls in the list lead home from there."
 }
 
 // `named` has the model's numbers for the dancers, in the order that the words name them.
@@ -73,6 +75,21 @@ fn line_of(set: Bodies, me: Int) -> List<Int> {
   line
 }
 
+// Tries every call from every position that this one leads to.
+fn leads_home(start: Bodies) -> Bool {
+  var seen = Set.of([start]), waiting: List<Bodies> = [start]
+  while waiting.pop() is some(set) {
+    if set == model.home() { return true }
+    for call in all_calls {
+      next = model.after_steps(set, call) else continue
+      if not seen.has(next) { waiting.push(next) }
+      seen.add(next)
+    }
+  }
+
+  false
+}
+
 // Whether the complaint is true, is about dancers who were called, and has a bearing on the call.
 fn Complaint.is_fair(self, set: Bodies, call: NamedCall) -> Bool {
   if not @named.all(dancer => is_called(set, call.who, dancer)) { return false }
@@ -80,7 +97,7 @@ fn Complaint.is_fair(self, set: Bodies, call: NamedCall) -> Bool {
   (me, other) = (@named.first() else 0, @named.last() else 0)
   (body, figure) = (set[me], call.name.figure())
   must_meet = figure is :pass_through | :dosado | :star_through | :right_and_left_through
-      | :ladies_chain
+      | :ladies_chain | :slide_through
     or model.is_like_square_through(figure)
   needs_couples = figure is :half_sashay | :right_and_left_through | :ladies_chain | :bend_the_line
       | :trade_by | :wheel_and_deal
@@ -158,6 +175,10 @@ fn Complaint.is_fair(self, set: Bodies, call: NamedCall) -> Bool {
     :no_two_faced => figure is :ferris_wheel and not model.is_two_faced(set)
     :no_pairs => figure is :run and everyone.any(one => line_of(set, one).size == 1)
     :two_runners => figure is :run and model.trading_partner(set, me) == other
+    :no_way_home => figure is :slide_through
+      and model.after_steps(set, Call { who: call.who, figure }) is some(ended)
+      and model.is_square_of_opposed_pairs(ended)
+      and not leads_home(ended)
   }
 }
 

@@ -44,5 +44,5 @@ test "every position has a way home, and the search finds the shortest" {
   }
 
   expect reached.size == sources.size
-  expect sources.size == 31_232
+  expect sources.size == 65_024
 }

@@ -776,15 +776,15 @@ test "couples of one sex can wheel and circle, but not run or make an arch" {
   expect practice.dance("circle to a line") == "Bv Av cv bv / d^ a^ C^ D^"
 }
 
-test "after going through all twenty-seven calls, a short form that fits two asks which" {
+test "after going through all twenty-eight calls, a short form that fits two asks which" {
   var practice = Practice.new()
   var shown = Set<Text>()
-  for _ in 0..27 {
+  for _ in 0..28 {
     _ = practice.press(down)
     shown.add(practice.marked() else panic("no call is marked"))
   }
 
-  expect shown.size == 27 and Figure.all.size == 27
+  expect shown.size == 28 and Figure.all.size == 28
   _ = practice.press(escape)
   expect practice.press("d\r").contains("Do you mean dosado or dive through?")
   expect practice.picture() == diagrams.home and practice.app.sequence.calls.is_empty()
