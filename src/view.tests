@@ -789,3 +789,69 @@ test "after going through all twenty-eight calls, a short form that fits two ask
   expect practice.press("d\r").contains("Do you mean dosado or dive through?")
   expect practice.picture() == diagrams.home and practice.app.sequence.calls.is_empty()
 }
+
+test "the heads slide through from home, however it's spelled, but not everyone" {
+  var practice = Practice.new()
+  expect practice.refuse("slide through", "slide through").contains("would collide")
+  line = each("heads slide through", "heads slide thru", "heads sl")
+  expect practice.dance(line) == "D> A> a< b< / d> c> C< B<"
+  expect practice.press("").lines().any(row => row.trim() == "1. heads slide through")
+}
+
+test "a figure with a slide through comes home, and is saved with it" {
+  var practice = Practice.new()
+  _ = practice.dance("heads square through, dosado, swing through, boys run, bend the line")
+  expect practice.dance("right and left through, flutter wheel") == "dv Av av Bv / D^ c^ C^ b^"
+  expect practice.dance("slide through") == "D> c< C> b< / d> A< a> B<"
+  expect practice.press("allemande left\rpromenade\r").contains("Everyone's home, in 10 calls!")
+  expect practice.press(save).contains("Saved in notes.")
+  expect notes.read_lines("notes")[8] == "  8. slide through"
+}
+
+test "boys who face boys can slide through, but not star through" {
+  var practice = Practice.new()
+  expect practice.dance("heads half sashay, heads square through") == "D> C< c> b< / d> a< A> B<"
+  expect practice.refuse("star through", "star through").contains("It takes a boy facing a girl")
+  expect practice.dance("slide through") == "C^ Dv bv c^ / av d^ B^ Av"
+  _ = practice.press(undo)
+  expect practice.dance("boys slide through") == "C^ Dv c> b< / d> a< B^ Av"
+}
+
+test "nobody slides through unless they face another who was called" {
+  var practice = Practice.new()
+  reason = "isn't face to face with anyone who was called."
+  _ = practice.dance("heads square through")
+  expect practice.refuse("boys slide through", "boys slide through").contains(reason)
+  _ = practice.dance("star through, pass through")
+  expect practice.press("").contains("╭ Lines facing out ─")
+  expect practice.refuse("slide through", "slide through").contains(reason)
+}
+
+test "the hint is a slide through, where that's the shortest way" {
+  var practice = Practice.new()
+  expect practice.dance("ladies chain, heads lead right, ladies chain, centers half sashay")
+    == "D> C< d> c< / a> b< A> B<"
+  expect practice.press(hint).contains("Home is 3 calls away. Try slide through,")
+  expect practice.dance("slide through") == "C^ Dv cv d^ / bv a^ B^ Av"
+}
+
+test "sl shows slide through and who is ready, and s asks which of four" {
+  var practice = Practice.new()
+  panel = calls_panel(practice.press("sl"))
+  expect practice.marked() == "slide through"
+  expect panel.ends_with("{explanation(:slide_through)} Ready: heads, sides")
+  _ = practice.press(escape)
+  expect between(practice.press("s\r"), "Do you mean ", "?")
+    == "star through or square through or swing through or slide through"
+}
+
+test "the caller is told when a slide through would leave no way home" {
+  var practice = Practice.new()
+  _ = practice.dance("half sashay, heads star through, circle to a line, centers square through")
+  expect practice.dance("centers trade") == "C> B< / bv av / c^ d^ / D> A<"
+  expect calls_panel(practice.press("sl")).ends_with("Ready: centers, ends, boys, girls")
+  _ = practice.press(escape)
+  expect practice.refuse("slide through", "slide through")
+    .contains("facing opposite ways, and no calls in the list lead home from there.")
+  expect practice.press(hint).contains("calls away. Try ")
+}

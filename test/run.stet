@@ -25,7 +25,7 @@ fn expect_within(limit: Duration, terminal: net.Conn, edit screen: tui.Pane, key
 }
 
 // No position is farther from home than this one.
-const far_away = "0\rcircle left\rheads square through\rflutter wheel\rswing through\rsides run\rcenters square through\rheads turn back\r"
+const far_away = "0\rcircle left\rheads square through\rladies chain\rswing through\rheads run\rcenters square through 2\rheads turn back\r"
 
 fn main() {
   program = settings.program("PROGRAM") else panic("PROGRAM isn't set")
