@@ -8,11 +8,12 @@ import ./sequence { danced }
 import ./solver
 
 // A scramble is made by `mixing_calls` random calls, and its shortest way home takes from `fewest`
-// to `most`.
+// to `most`. Mixing is cheap, but each try that ends too near home wastes a search, so a hard one
+// is mixed for long.
 pub table Level | mixing_calls: Int | fewest: Int | most: Int | keeps_couples: Bool {
   easy          | 4                 | 2           | 2         | true
   medium        | 6                 | 3           | 4         | true
-  hard          | 20                | 5           | 7         | false
+  hard          | 200               | 5           | 7         | false
 }
 
 pub type Scramble {
