@@ -17,6 +17,7 @@ part figures_for_lines
 part figures_for_eight
 part detours
 part couples_proof
+part slide_proof
 
 // Which way dancers swerve from the straight path, to get round each other. A detour's leg goes
 // from one waypoint to the next, where none stands for the dancer's own spot.
@@ -54,6 +55,24 @@ pub fn perform(floor: Floor, call: Call) -> Routine {
       and call.figure is :circle_to_a_line | :veer_left | :dive_through | :wheel_and_deal
         | :ferris_wheel {
     keeps_couples(floor, result.floor)
+  }
+
+  // **In a slide through, a boy ends a quarter turn to his right, and a girl to her left.**
+  claim if succeeds and call.figure is :slide_through {
+    have_turned_to_slide(floor, result.floor, call.who)
+  }
+
+  // These two show that slide through can stand in for star through.
+  claim if call.figure is :slide_through {
+    if succeeds {
+      after_sliding(floor, call.who) == some(result.floor)
+    } else {
+      after_sliding(floor, call.who) is none
+    }
+  }
+
+  claim if succeeds and call.figure is :star_through {
+    after_sliding(floor, call.who) == some(result.floor)
   }
 
   if call.figure.takes_all_eight and call.who is not :everyone { fail Refusal.takes_all_eight }
@@ -115,6 +134,8 @@ fn Routine.end_beat(edit self, swerve: Swerve) {
 }
 
 fn Routine.exchange(edit self, movers: [Pair]) {
+  claim every dancer: Dancer { @floor.facing(dancer) == (old @floor).facing(dancer) }
+
   for (one, other) in movers { @floor.exchange(one, other) }
 }
 
@@ -153,6 +174,13 @@ fn Routine.reshape_crosswise(edit self) {
 // If the called dancers face across the square, they step into the middle. Returns who is dancing,
 // which from then on is the centers.
 fn Routine.step_in(edit self, who: Who) -> Who {
+  claim if succeeds {
+    every dancer: Dancer {
+      @floor.facing(dancer) == (old @floor).facing(dancer)
+        and (not who.includes(old @floor, dancer) or result.includes(@floor, dancer))
+    }
+  }
+
   if @floor.shape is not :square { return who }
   called = Dancer.all.filter(dancer => who.includes(@floor, dancer))
   if not called.any(dancer => faces_in(@floor, dancer)) { return who }
@@ -164,6 +192,18 @@ fn Routine.step_in(edit self, who: Who) -> Who {
 
   north_or_south = called.count(dancer => @floor.facing(dancer).is_parallel_to(:north))
   if 0 < north_or_south < called.size { fail Refusal.would_collide }
+  prove every dancer: Dancer { not who.includes(@floor, dancer) or called.has(dancer) }
+  prove every dancer in called { faces_in(@floor, dancer) }
+  prove every dancer in called {
+    @floor.facing(dancer).is_parallel_to(:north) == (north_or_south > 0)
+  }
+
+  prove every dancer: Dancer {
+    if who.includes(@floor, dancer) {
+      (@floor.place(dancer) is 0 | 1 | 4 | 5) == (north_or_south > 0)
+    }
+  }
+
   @floor.reshape(if north_or_south > 0 { :wide } else { :tall })
   @end_beat(:straight)
   :centers

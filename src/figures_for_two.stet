@@ -23,36 +23,39 @@ fn Routine.dosado(edit self, who: Who) {
   @pass(opposites)  // Nobody has turned, so this time they go backward.
 }
 
+// This is a slide through in which each boy passes a girl.
 fn Routine.star_through(edit self, who: Who) {
   claim if succeeds { @shows_floor() and can_meet(old @floor, who) }
+  claim if succeeds { slid(old self, who) returns same and identical(same, self) }
 
-  active = @step_in(who)
-  opposites = pairs.facing(@floor, active)
-  for (one, other) in opposites {
-    if one.is_boy == other.is_boy { fail Refusal.not_boy_and_girl(one, other) }
+  start = @floor
+  @slide_through(who)
+  for one in Dancer.all {
+    other = start.dancer_in(@floor.place(one))
+    if other != one and one.is_boy == other.is_boy { fail Refusal.not_boy_and_girl(one, other) }
   }
-
-  @slide(opposites)
 }
 
 fn Routine.slide_through(edit self, who: Who) {
   claim if succeeds { @shows_floor() and can_meet(old @floor, who) }
+  claim if succeeds { have_turned_to_slide(old @floor, @floor, who) }
 
   active = @step_in(who)
   opposites = pairs.facing(@floor, active)
-  @slide(opposites)
+  @turn_to_slide(active)
+  @pass(opposites)
 }
 
-// Each two pass, and the boys turn right and the girls left.
-fn Routine.slide(edit self, opposites: [Pair]) {
-  for (one, other) in opposites {
-    for dancer in [one, other] {
-      facing = @floor.facing(dancer)
-      @floor.face(dancer, if dancer.is_boy { facing.right } else { facing.left })
-    }
-  }
+// The boys turn right, and the girls left.
+fn Routine.turn_to_slide(edit self, who: Who) {
+  claim have_turned_to_slide(old @floor, @floor, who)
 
-  @pass(opposites)
+  start = @floor
+  for dancer in Dancer.all {
+    if not who.includes(start, dancer) { continue }
+    facing = start.facing(dancer)
+    @floor.face(dancer, if dancer.is_boy { facing.right } else { facing.left })
+  }
 }
 
 fn Routine.trade(edit self, who: Who) {
