@@ -855,3 +855,12 @@ test "the caller is told when a slide through would leave no way home" {
     .contains("facing opposite ways, and no calls in the list lead home from there.")
   expect practice.press(hint).contains("calls away. Try ")
 }
+
+test "all six groups that can run from facing lines are named" {
+  var practice = Practice.new()
+  practice.session.resize(each((80, 24), (160, 50)))
+  ready = "Ready: heads, sides, centers, ends, boys, girls"
+  expect calls_panel(practice.press("{to_facing_lines}girls run"))
+    .ends_with("{explanation(:run)} {ready}")
+  expect practice.press("\r").contains("3. girls run")
+}
