@@ -36,3 +36,19 @@ pub fn ways_home() -> Map<Floor, List<Call>> {
 
   ways
 }
+
+// Maps each floor that calls can reach to the fewest calls that lead there from home.
+pub fn ways_from_home() -> Map<Floor, List<Call>> {
+  var ways = Map<Floor, List<Call>>(), waiting = Deque.of([Floor.home()])
+  ways[Floor.home()] = []
+  while waiting.pop_front() is some(from) {
+    for call in all_calls {
+      to = dance.after(from, call) else continue
+      if ways.has(to) { continue }
+      ways[to] = (ways.get(from) else panic("it was added before it waited")) + [call]
+      waiting.push_back(to)
+    }
+  }
+
+  ways
+}

@@ -6,8 +6,9 @@ import ./dancers { Dancer }
 import ./diagrams { bodies, sketch, sketch_of_picture }
 import ./floor { Floor }
 import ./model { Bodies }
-import ./names { Name, StrictName }
+import ./names { Name, NamedCall, StrictName, all_names }
 import ./pairs { Who }
+import ./reachable { ways_from_home }
 
 with Fs, Disk, FileInfo, FileControl = FakeDisk.new()
 
@@ -863,4 +864,50 @@ test "all six groups that can run from facing lines are named" {
   expect calls_panel(practice.press("{to_facing_lines}girls run"))
     .ends_with("{explanation(:run)} {ready}")
   expect practice.press("\r").contains("3. girls run")
+}
+
+// Maps each name, with each list of who can be ready for it, to calls from home that make it so.
+fn every_readiness() -> Map<(Name, List<Who>), List<Call>> {
+  var found = Map<(Name, List<Who>), List<Call>>()
+  for floor, way in ways_from_home() {
+    for name in all_names {
+      ready = Who.all.filter(who => NamedCall { who, name }.after(floor) is not none)
+      if not found.has((name, ready)) { found[(name, ready)] = way }
+    }
+  }
+
+  found
+}
+
+// Makes these calls from home without drawing the screen, which is much quicker than typing them.
+fn Practice.after(way: [Call]) -> Practice {
+  var practice = Practice.new()
+  for call in way {
+    practice.app.typed = call.words()
+    practice.app.enter()
+  }
+
+  practice
+}
+
+// The words under the list of calls.
+fn under_the_list(screen: Str) -> Text {
+  calls_panel(screen).cut_text(" more ").1 else panic("nothing is under the list")
+}
+
+test "for every name, and whoever is ready for it, the list is shown whole" {
+  set_time_limit(120s)
+  for (name, ready), way in every_readiness() {
+    var practice = Practice.after(way)
+    groups = if ready.has(:everyone) { "everyone" } else { ready.map(who => who.name).join(", ") }
+    verdict = if ready.is_empty() { "Nobody is positioned for it." } else { "Ready: {groups}" }
+    for who in Who.all {
+      practice.app.typed = NamedCall { who, name }.words()
+      for size in [(160, 50), (80, 24)] {
+        practice.session.resize(size)
+        expect under_the_list(practice.press("")).replace("Not for {who.name}. ", "")
+          == "{name.explanation()} {verdict}"
+      }
+    }
+  }
 }
