@@ -16,6 +16,7 @@
 10. A call is listed, hinted and saved in words that dance that same call when I type them, and my old notes still work.
 11. Wherever star through is accepted, slide through is accepted for the same dancers, and leaves everyone just where star through does.
 12. In a slide through, a boy always ends a quarter turn to his right, and a girl a quarter turn to her left.
+13. At 80 by 24 and larger, no explanation, warning or list of who is ready is ever cut off.
 
 ## Other rules
 - The calls are the twenty-eight in the list on the screen. Hints, scrambles and shortest ways use them all, and a hint or a new round takes under a second.

@@ -61,7 +61,7 @@ fn explain(floor: Floor, call: NamedCall) {
   }
 
   groups = if ready.has(:everyone) { "everyone" } else { ready.map(who => who.name).join(", ") }
-  ui.label("Ready: {groups}", style: Style { color: :green })
+  ui.text("Ready: {groups}", style: Style { color: :green })
 }
 
 fn who_can_dance(floor: Floor, name: Name) -> List<Who> {
