@@ -850,19 +850,22 @@ test "the caller is told when a slide through would leave no way home" {
   var practice = Practice.new()
   _ = practice.dance("half sashay, heads star through, circle to a line, centers square through")
   expect practice.dance("centers trade") == "C> B< / bv av / c^ d^ / D> A<"
-  expect calls_panel(practice.press("sl")).ends_with("Ready: centers, ends, boys, girls")
+  expect practice.verdict("sl") == "Not for everyone. Ready: centers, ends, boys, girls"
   _ = practice.press(escape)
   expect practice.refuse("slide through", "slide through")
     .contains("facing opposite ways, and no calls in the list lead home from there.")
   expect practice.press(hint).contains("calls away. Try ")
+  _ = practice.dance("centers slide through")
+  expect practice.verdict("ends slide through") == "Nobody is positioned for it."
 }
 
 test "all six groups that can run from facing lines are named" {
   var practice = Practice.new()
   practice.session.resize(each((80, 24), (160, 50)))
   ready = "Ready: heads, sides, centers, ends, boys, girls"
-  expect calls_panel(practice.press("{to_facing_lines}girls run"))
-    .ends_with("{explanation(:run)} {ready}")
+  _ = practice.press(to_facing_lines)
+  expect practice.verdict("run") == "Not for everyone. {ready}"
+  expect practice.verdict("girls run") == ready
   expect practice.press("\r").contains("3. girls run")
 }
 
@@ -910,4 +913,42 @@ test "for every name, and whoever is ready for it, the list is shown whole" {
       }
     }
   }
+}
+
+// Types on an empty line, and returns what the list says after the call's whole explanation.
+fn Practice.verdict(edit self, line: Str) -> Text {
+  _ = @press(escape)
+  said = under_the_list(@press(line))
+  said.strip_prefix("{typing.parse(line).name.explanation()} ") else panic("it says {said}")
+}
+
+test "the boys are warned off a slide through that everyone can dance" {
+  var practice = Practice.new()
+  _ = practice.dance("heads square through")
+  expect practice.verdict("boys slide through") == "Not for boys. Ready: everyone"
+  _ = practice.refuse("", "boys slide through")
+  expect practice.verdict("slide through") == "Ready: everyone"
+}
+
+test "at home, the heads are warned off a promenade, but not a trade" {
+  var practice = Practice.new()
+  expect practice.verdict("heads promenade") == "Not for heads. Ready: everyone"
+  expect practice.verdict("heads trade") == "Ready: everyone"
+  expect practice.verdict("heads veer left") == "Nobody is positioned for it."
+}
+
+test "a line that names nobody is for everyone, and a long explanation leaves room for a warning" {
+  var practice = Practice.new()
+  expect practice.verdict("square through") == "Not for everyone. Ready: heads, sides"
+  expect practice.verdict("heads sq") == "Ready: heads, sides"
+  _ = practice.press("\r")
+  expect practice.verdict("centers swing through") == "Not for centers. Ready: everyone"
+}
+
+test "a warning is red, and who is ready is green" {
+  var practice = Practice.new()
+  _ = practice.press("heads promenade")
+  runs = practice.frame().runs().flat_map(row => row)
+  expect runs.any(run => run.text.trim() == "Not for heads." and run.style.color == :red)
+  expect runs.any(run => run.text.trim() == "Ready: everyone" and run.style.color == :green)
 }
