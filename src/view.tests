@@ -898,18 +898,29 @@ fn under_the_list(screen: Str) -> Text {
   calls_panel(screen).cut_text(" more ").1 else panic("nothing is under the list")
 }
 
-test "for every name, and whoever is ready for it, the list is shown whole" {
+fn is_refused_at_enter(take app: App) -> Bool {
+  app.enter()
+  app.message.text.starts_with("Refused: ")
+}
+
+test "for every name and group, the list is shown whole, and warns just when Enter refuses" {
   set_time_limit(120s)
   for (name, ready), way in every_readiness() {
     var practice = Practice.after(way)
     groups = if ready.has(:everyone) { "everyone" } else { ready.map(who => who.name).join(", ") }
-    verdict = if ready.is_empty() { "Nobody is positioned for it." } else { "Ready: {groups}" }
     for who in Who.all {
       practice.app.typed = NamedCall { who, name }.words()
+      verdict = if not is_refused_at_enter(practice.app) {
+        "Ready: {groups}"
+      } else if ready.is_empty() {
+        "Nobody is positioned for it."
+      } else {
+        "Not for {who.name}. Ready: {groups}"
+      }
+
       for size in [(160, 50), (80, 24)] {
         practice.session.resize(size)
-        expect under_the_list(practice.press("")).replace("Not for {who.name}. ", "")
-          == "{name.explanation()} {verdict}"
+        expect under_the_list(practice.press("")) == "{name.explanation()} {verdict}"
       }
     }
   }
