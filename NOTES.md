@@ -17,10 +17,12 @@
 11. Wherever star through is accepted, slide through is accepted for the same dancers, and leaves everyone just where star through does.
 12. In a slide through, a boy always ends a quarter turn to his right, and a girl a quarter turn to her left.
 13. At 80 by 24 and larger, no explanation, warning or list of who is ready is ever cut off.
+14. At those sizes, the list warns me, by "Not for" or "Nobody is positioned", exactly when the call that it explains would be refused for those I called.
 
 ## Other rules
 - The calls are the twenty-eight in the list on the screen. Hints, scrambles and shortest ways use them all, and a hint or a new round takes under a second.
 - The list shows a page of sixteen calls at a time, and says how many more there are. It turns to the page that has the call being typed.
+- Under an explanation, the list says in green who is ready, which is just "Ready: everyone" if the call for everyone is accepted. If those I called aren't ready but others are, "Not for boys." (or heads, and so on) comes first, in red. A line that names nobody gets "Not for everyone." If no group is ready, it says only "Nobody is positioned for it."
 - Left and right are the dancers' own. A couple may be of either sex, unless a rule here says otherwise.
 - A circle always stops at the next wall.
 - "heads" means couples A and C, and in a square, boys A and C with whoever shares their walls. The sides are the other four.
@@ -43,7 +45,7 @@
 - Right and left through and ladies chain need each girl on a boy's right.
 - "four ladies chain" and "4 ladies chain" are accepted only for everyone in a square, where "ladies chain" is. "two ladies chain" and "2 ladies chain" are accepted wherever "ladies chain" is, except for everyone in a square, who are told to call heads or sides. "girls" may stand for "ladies" in each.
 - "partner trade" is accepted only where "trade" is, and only if every two who would trade stand next to each other and face the same way. They may be of either sex.
-- Those five names are strict. A refusal uses the name that was given, with "ladies" for "girls", but a call that's accepted is listed and saved under its plain name. A short form that fits only one strict name follows its rule, and Tab finishes it as that name. The screen explains that name, says who is ready for it, and says if those who were called aren't.
+- Those five names are strict. A refusal uses the name that was given, with "ladies" for "girls", but a call that's accepted is listed and saved under its plain name. A short form that fits only one strict name follows its rule, and Tab finishes it as that name. The screen explains that name, and says who is ready for it.
 - Allemande left ends in a square. If the new couples would be between walls, they move on counterclockwise to the next.
 - A digit is typed like any other character. Enter on a line that holds only 0, 1, 2 or 3, spaces aside, begins that round and clears the line, and drops an unsaved sequence without asking. Until then, the line says what Enter will do. Any other number on its own isn't understood. Tab finishes 2 or 4 as that ladies chain.
 - ? opens the help only while the line is empty.

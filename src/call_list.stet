@@ -1,6 +1,6 @@
 // The panel that lists the calls, and explains the one that's being typed.
 import extra/term_ui as ui
-import extra/tui { Style }
+import extra/tui { Run, Style }
 import ./calls { Figure }
 import ./floor { Floor }
 import ./names { Name, NamedCall }
@@ -55,13 +55,13 @@ fn explain(floor: Floor, call: NamedCall) {
     return ui.label("Nobody is positioned for it.", style: Style { color: :red })
   }
 
-  // Under such a name, that everyone is ready says little of the four who were called.
-  if call.name is :strict(_) and not ready.has(call.who) {
-    ui.label("Not for {call.who.name}.", style: Style { color: :red })
-  }
-
+  // These are one paragraph, since the longest explanations leave only a row for both.
+  warning = if ready.has(call.who) { "" } else { "Not for {call.who.name}. " }
   groups = if ready.has(:everyone) { "everyone" } else { ready.map(who => who.name).join(", ") }
-  ui.text("Ready: {groups}", style: Style { color: :green })
+  ui.styled_text([
+    Run { text: warning, style: Style { color: :red } },
+    Run { text: "Ready: {groups}", style: Style { color: :green } },
+  ])
 }
 
 fn who_can_dance(floor: Floor, name: Name) -> List<Who> {

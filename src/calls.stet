@@ -42,7 +42,7 @@ pub table explanation(figure: Figure) -> Str {
   :pass_through           => "Face to face: walk past each other by the right shoulder, and end back to back."
   :star_through           => "A boy facing a girl: pass, he turns right and she left, to end side by side."
   :right_and_left_through => "Facing couples, girls on the right: pass through, then wheel around as couples to face each other again."
-  :square_through         => "Facing couples: pass four times round the box, turning in between but not after the last. From a square, call heads or sides."
+  :square_through         => "Facing couples: pass four times round the box, turning only between passes. From a square, call heads or sides."
   :dosado                 => "Face to face: go round each other without turning, and end where you began."
   :ladies_chain           => "Facing couples, girls on the right: the girls change spots. If you call everyone in a square, all four cross over."
   :bend_the_line          => "Lines of four: each couple wheels a quarter turn, to face the other couple of its line."
@@ -50,9 +50,9 @@ pub table explanation(figure: Figure) -> Str {
   :trade                  => "Two in a line: walk a half circle into each other's spots, ending turned around."
   :half_sashay            => "A couple: slide sideways into each other's spots, without turning."
   :turn_back              => "Anyone: turn around on the spot."
-  :square_through_2       => "Facing couples: pass, turn to your partner, and pass again. Don't turn after that. From a square, call heads or sides."
-  :square_through_3       => "Facing couples: pass three times round the box, turning in between but not after the last. From a square, call heads or sides."
-  :flutter_wheel          => "Facing couples: the right-hand dancers turn by the right arm, and bring the left-hand ones across. Those two change spots."
+  :square_through_2       => "Facing couples: pass, turn to your partner, pass again, and don't turn. From a square, call heads or sides."
+  :square_through_3       => "Facing couples: pass three times round the box, turning only between passes. From a square, call heads or sides."
+  :flutter_wheel          => "Facing couples: right-hand dancers turn by the right arm and bring the left-hand ones across. Those two change spots."
   :lead_right             => "Facing couples: each couple wheels a quarter to the right, and ends back to back with the other."
   :circle_to_a_line       => "Eight chain through position: each four circle left, and open into a line that faces in, with the inside couple on the left."
   :veer_left              => "Eight chain through position: each couple slides left and forward, into a two-faced line with the couple that it faced."

@@ -840,7 +840,7 @@ test "sl shows slide through and who is ready, and s asks which of four" {
   var practice = Practice.new()
   panel = calls_panel(practice.press("sl"))
   expect practice.marked() == "slide through"
-  expect panel.ends_with("{explanation(:slide_through)} Ready: heads, sides")
+  expect panel.ends_with("{explanation(:slide_through)} Not for everyone. Ready: heads, sides")
   _ = practice.press(escape)
   expect between(practice.press("s\r"), "Do you mean ", "?")
     == "star through or square through or swing through or slide through"
