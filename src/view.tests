@@ -963,3 +963,21 @@ test "a warning is red, and who is ready is green" {
   expect runs.any(run => run.text.trim() == "Not for heads." and run.style.color == :red)
   expect runs.any(run => run.text.trim() == "Ready: everyone" and run.style.color == :green)
 }
+
+test "a short window shows the call line under the dancers, and says what Enter will do" {
+  var practice = Practice.new()
+  practice.session.resize((80, 16))
+  screen = practice.press("heads sq")
+  expect screen.contains("Call: heads sq") and shows_everyone(screen, Floor.home())
+  _ = practice.press(escape)
+  expect between(practice.press("2"), "Call: 2 ", ".") == "Enter begins a medium round"
+}
+
+test "a small window shows a refusal and the call line, and loses nothing when it's enlarged" {
+  var practice = Practice.new(), usual = Practice.new()
+  practice.session.resize(each((80, 13), (40, 14), (40, 10)))
+  expect practice.press("pass through\r").contains("Refused: pass through.")
+  expect practice.press("heads sq").contains("Call: heads sq")
+  practice.session.resize((80, 24))
+  expect practice.press("") == usual.press("pass through\rheads sq")
+}
