@@ -981,3 +981,30 @@ test "a small window shows a refusal and the call line, and loses nothing when i
   practice.session.resize((80, 24))
   expect practice.press("") == usual.press("pass through\rheads sq")
 }
+
+test "any window from 40 by 10 up shows a refusal, what's typed, and what Enter will do with it" {
+  set_time_limit(120s)
+  (line, promise) = each(
+    ("centers right and left through", ""),
+    ("heads wheel and deal", ""),
+    ("0", "Enter begins on the open floor."),
+    ("  2  ", "Enter begins a medium round."),
+  )
+
+  // The calls so far fill their rows, and no refused call has a longer name.
+  var practice = Practice.new()
+  _ = practice.press("turn back\r".repeat(12) + "centers right and left through\r{line}")
+  _ = practice.watch()
+  wanted = [
+    "Refused: centers right and left through. A square has no centers",
+    "Call: {line.trim()} {promise}".trim(),
+  ]
+  for columns in 40..=82 {
+    for rows in 10..=25 {
+      practice.session.resize((columns, rows))
+      said = practice.press("").words().list().join(" ")
+      expect (columns, rows, wanted.filter(words => not said.contains(words)))
+        == (columns, rows, [])
+    }
+  }
+}
