@@ -18,6 +18,7 @@
 12. In a slide through, a boy always ends a quarter turn to his right, and a girl a quarter turn to her left.
 13. At 80 by 24 and larger, no explanation, warning or list of who is ready is ever cut off.
 14. At those sizes, the list warns me, by "Not for" or "Nobody is positioned", exactly when the call that it explains would be refused for those I called.
+15. From 40 by 10 up, I can see the call line, and see that a call was refused, unless the help or my notes are open.
 
 ## Other rules
 - The calls are the twenty-eight in the list on the screen. Hints, scrambles and shortest ways use them all, and a hint or a new round takes under a second.
@@ -47,11 +48,12 @@
 - "partner trade" is accepted only where "trade" is, and only if every two who would trade stand next to each other and face the same way. They may be of either sex.
 - Those five names are strict. A refusal uses the name that was given, with "ladies" for "girls", but a call that's accepted is listed and saved under its plain name. A short form that fits only one strict name follows its rule, and Tab finishes it as that name. The screen explains that name, and says who is ready for it.
 - Allemande left ends in a square. If the new couples would be between walls, they move on counterclockwise to the next.
-- A digit is typed like any other character. Enter on a line that holds only 0, 1, 2 or 3, spaces aside, begins that round and clears the line, and drops an unsaved sequence without asking. Until then, the line says what Enter will do. Any other number on its own isn't understood. Tab finishes 2 or 4 as that ladies chain.
+- A digit is typed like any other character. Enter on a line that holds only 0, 1, 2 or 3, spaces aside, begins that round and clears the line, and drops an unsaved sequence without asking. Until then, the line says what Enter will do, on a second row if both don't fit on one. Any other number on its own isn't understood. Tab finishes 2 or 4 as that ladies chain.
 - ? opens the help only while the line is empty.
 - A short form that fits two calls asks which I mean. That includes "all l", which could be allemande left or a call for all, such as lead right.
 - "all" and "ladies" on their own are short for allemande left and ladies chain, which they begin. Any other word for the dancers needs a call after it.
-- Whenever the floor has no room for all eight dancers with their arrows, where they are at that moment, it says in their place that the window is too small. If those words are cramped there, they also cover the heading. The keys go on working, and a larger window brings the floor back. Dancers who are passing may cover each other for a moment, at any size.
+- As a window gets shorter, the floor and the list shrink first. The calls so far go below 14 rows, the row of keys below 12, and the title below 11. Messages keep their three rows down to 10, and one that needs more ends in an ellipsis.
+- Whenever the floor has no room for all eight dancers with their arrows, where they are at that moment, it says in their place that the window is too small. If those words are cramped there, they also cover the top row. The keys go on working, and a larger window brings the floor back. Dancers who are passing may cover each other for a moment, at any size.
 - In the picture, the boys stand still during a ladies chain, and every hand of a square through passes right shoulders.
 - A call takes effect at once. One that's entered while the dancers are still moving cuts that animation short.
 - Calling can go on after the dancers are home, and the sequence can be saved whenever they're home again. Hints don't stop it from being saved.

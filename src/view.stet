@@ -6,12 +6,18 @@ import ./app { App, Opening, Tone }
 import ./call_list
 import ./calls { Call }
 import ./formations
+import ./grid
 import ./motion { Motion }
 import ./notes
 import ./picture
 import ./typing
 
 const tick = 50ms
+
+// The floor needs a row for each of the grid's, and a border.
+const least_panel_rows = grid.size + 2
+const message_rows = 3
+const call_line_rows = 1
 
 const help: Str = embed "help.txt"
 const key_help = "? help  0-3 Enter: new round  ^T hint  ^Z undo  ^S save  ^O notes  ^Q quit"
@@ -31,19 +37,7 @@ table what_enter_does(opening: Opening) -> Str {
 }
 
 pub fn show(edit app: App, notes_path: Path) {
-  heading(app)
-  ui.row(height: :fill, () => {
-    ui.panel(formations.name(app.sequence.floor), width: :fill, () => dance_floor(app.motion))
-
-    call_list.show(app.sequence.floor, app.typed)
-  })
-
-  ui.column(height: :fit, padding: (1, 0), () => {
-    calls_so_far(app.sequence.calls)
-    ui.column(height: :fixed(3), () => ui.text(app.message.text, style: style_of(app.message.tone)))
-    call_line(edit app)
-    ui.label(key_help, style: Style { dim: true })
-  })
+  ui.with_size((columns, rows) => lay_out(edit app, columns, rows))
 
   ui.intercept_keys(event => {
     asks_for_help = event is :key(:char('?'), :plain) and app.page is none and app.typed.is_empty()
@@ -61,6 +55,30 @@ pub fn show(edit app: App, notes_path: Path) {
   if ui.is_pressed(:char('q'), mods: :ctrl) { ui.quit() }
   if not app.motion.is_still() and ui.every("motion", tick) { app.tick() }
   page_dialog(edit app)
+}
+
+// As the window gets shorter, the panels shrink to their least. Then the calls so far, the keys
+// and the heading give way, in that order, and only then the messages.
+fn lay_out(edit app: App, columns: Size, rows: Size) {
+  spare_rows = rows - least_panel_rows - message_rows - call_line_rows
+  if spare_rows >= 1 { heading(app) }
+
+  // On its own, the row would be at least as tall as the list, and push the call line off.
+  ui.with_size((_, panel_rows) => ui.row(height: :fixed(panel_rows), () => {
+    ui.panel(formations.name(app.sequence.floor), width: :fill, () => dance_floor(app.motion))
+
+    call_list.show(app.sequence.floor, app.typed)
+  }))
+
+  ui.column(height: :fit, padding: (1, 0), () => {
+    if spare_rows >= 4 { calls_so_far(app.sequence.calls) }
+    ui.column(height: :fixed((message_rows + spare_rows).clamp(0, message_rows)), () => {
+      ui.text(app.message.text, style: style_of(app.message.tone))
+    })
+
+    call_line(edit app, columns - 2)
+    if spare_rows >= 2 { ui.label(key_help, style: Style { dim: true }) }
+  })
 }
 
 fn dance_floor(motion: Motion) {
@@ -139,17 +157,20 @@ fn calls_so_far(calls: [Call]) {
   })
 }
 
-fn call_line(edit app: App) {
+fn call_line(edit app: App, columns: Int) {
+  notice = app.typed_opening().map(opening => what_enter_does(opening))
+  notice_style = Style { color: :yellow, bold: true }
+  fits_beside = "Call: {app.typed}_ {notice else ""}".size <= columns  // The _ is the cursor.
   ui.row(gap: 1, () => {
     ui.label("Call:", style: Style { bold: true })
     if ui.text_input("call", edit app.typed, placeholder: "type a call, then press Enter") {
       app.enter()
     }
 
-    if app.typed_opening() is some(opening) {
-      ui.label(what_enter_does(opening), style: Style { color: :yellow, bold: true })
-    }
+    if fits_beside and notice is some(words) { ui.label(words, style: notice_style) }
   })
+
+  if not fits_beside and notice is some(words) { ui.label(words, style: notice_style) }
 
   if ui.is_pressed(:escape) { app.typed.clear() }
   if ui.is_pressed(:tab) and typing.likeliest(app.typed) is some(call) { app.typed = call.words() }
