@@ -1,8 +1,5 @@
 # Notes
 
-## Open questions
-- Should slide through be danced even where it leaves no way home? As the ticket gives it, it can end in a square with two boys or two girls at every wall, one facing in and one out. Only trade and turn back work there, and they never get out of it. That breaks rule 5, so just those slide throughs are refused. To see one, call half sashay, heads star through, circle to a line, centers square through, centers trade and slide through from home. Allowing them would take a new call or a looser rule for an old one, such as a way to call one dancer at each wall.
-
 ## Rules that must always hold
 1. No two dancers finish a call on the same spot, and nobody leaves the floor.
 2. A call is danced only if it's possible under the name that I gave it. Otherwise it's refused, I'm told truly why, and nobody moves.
@@ -30,7 +27,8 @@
 - Home means that everyone is on their own spot and facing in.
 - A session opens on an easy scramble. The shortest way home is 2 calls on easy, 3 or 4 on medium, and 5 to 7 on hard. Easy and medium scrambles keep everyone in couples all the way, so only hard ones are mixed with swing through and run.
 - Dancers who face across the square step into the middle for a call that needs them face to face. If only some of those called face in, the refusal names one who doesn't. Centers who finish a call with an empty wall before or behind them step out to it, unless the ends stand as in lines.
-- Slide through (or "slide thru") is accepted where pass through is, for the same dancers, unless it would leave no way home (see the open question). Each two pass right shoulders and change spots, and then each turns by rule 12, whoever they faced. So two boys, or two girls, end facing opposite ways. Star through needs a boy facing a girl.
+- Slide through (or "slide thru") is accepted where pass through is, for the same dancers, unless it would leave no way home. Each two pass right shoulders and change spots, and then each turns by rule 12, whoever they faced. So two boys, or two girls, end facing opposite ways. Star through needs a boy facing a girl.
+- A slide through that would leave no way home is refused, with that reason. It would end in a square with two boys or two girls at every wall, one facing in and one out, and no call gets out of that.
 - Square through with no number, or with 4, is four hands however it's shortened, and is listed without a number. With 2 or 3, in digits or words, it stops after that many hands, without turning. Other numbers aren't understood.
 - Square through 2 and 3, flutter wheel and lead right are accepted just where square through is, for the same dancers. In a flutter wheel (or "flutterwheel") the two left-hand dancers change spots, and end facing the other couple. In lead right each couple wheels a quarter right, and ends back to back with the other.
 - Circle to a line, veer left, dive through and swing through are for everyone, from eight chain through position.
