@@ -20,6 +20,13 @@ test "Ctrl-Q quits, and the terminal is put back" {
   expect Stdout.out.contains("1. trade")
 }
 
+test "Ctrl-Q quits while the help is open" {
+  run_as_written()
+  Stdin.after(1s, "0\rheads trade\r?")
+  Stdin.after(2s, "\x11")
+  expect main() == 0 and Stdout.out.contains("Esc close")
+}
+
 test "Ctrl-C isn't a success" {
   run_as_written()
   Stdin.after(1s, "\x03")

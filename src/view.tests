@@ -1008,3 +1008,83 @@ test "any window from 40 by 10 up shows a refusal, what's typed, and what Enter 
     }
   }
 }
+
+test "as a window gets shorter, the calls so far go, then the keys, and then the title" {
+  (rows, has_title, has_keys, has_calls) = each(
+    (14, true, true, true),
+    (13, true, true, false),
+    (12, true, true, false),
+    (11, true, false, false),
+    (10, false, false, false),
+  )
+
+  var practice = Practice.new()
+  _ = practice.dance("heads dosado")
+  practice.session.resize((80, rows))
+  screen = practice.press("")
+  expect screen.contains("Call the Dancers Home") == has_title
+  expect screen.contains("^Q quit") == has_keys
+  expect screen.contains("1. heads dosado") == has_calls
+  expect screen.contains("Everyone's home") and screen.contains("Call: ")
+}
+
+test "girls stands for ladies only once it can't be a call for the girls" {
+  (line, answer) = each(
+    ("ladies c", "1. ladies chain"),
+    ("girls ch", "1. ladies chain"),
+    ("girls c", "Do you mean circle left or circle right or circle to a line?"),
+    ("girls l", "Do you mean ladies chain or lead right?"),
+    ("girls chx", "The dancers don't know that one."),
+  )
+
+  var practice = Practice.new()
+  expect practice.press("{line}\r").contains(answer)
+}
+
+test "the arrows go on from a strict name's plain call, and round the ends of the list" {
+  (line, key, next) = each(
+    ("heads partner trade", down, "heads half sashay"),
+    ("4 ladies chain", up, "dosado"),
+    ("sides slide through", down, "sides circle left"),
+    ("boys spin", up, "boys slide through"),
+  )
+
+  var practice = Practice.new()
+  _ = practice.press(line + key)
+  expect practice.app.typed == next
+}
+
+test "Tab leaves a line alone if it begins no figure" {
+  var practice = Practice.new()
+  line = each("heads", "spin the top")
+  _ = practice.press("{line}\t")
+  expect practice.app.typed == line
+}
+
+test "while the help is open, undo, hint and save do nothing" {
+  var practice = Practice.new()
+  _ = practice.dance("heads trade")
+  before = practice.press("")
+  _ = practice.press("?")
+  for key in [undo, hint, save] { expect practice.press(key).contains("How to call") }
+  expect practice.press(escape) == before
+  expect before.contains("1. heads trade") and practice.app.message.text == ""
+}
+
+test "a refused call doesn't make the next hint a first one" {
+  var practice = Practice.new()
+  expect practice.press("heads square through\r{hint}").contains("Home is 2 calls away.")
+  _ = practice.refuse("promenade", "promenade")
+  expect practice.press(hint).contains("The way home: allemande left, promenade.")
+}
+
+test "a sequence can be saved each time that it's home, and is kept only once" {
+  var practice = Practice.new()
+  for keys in ["heads dosado\r", "sides dosado\r", undo] {
+    expect not practice.press(keys).contains("Saved in")
+    expect practice.press(save).contains("Saved in")
+  }
+
+  expect notes.read_lines("notes").filter(line => line.starts_with("From"))
+    == ["From home, in 1 call:", "From home, in 2 calls:"]
+}
