@@ -12,7 +12,8 @@ import ./notes
 import ./picture
 import ./typing
 
-const tick = 50ms
+// The time from one step of the animation to the next.
+pub const tick = 50ms
 
 // The floor needs a row for each of the grid's, and a border.
 const least_panel_rows = grid.size + 2

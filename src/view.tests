@@ -1,54 +1,19 @@
-// A Session runs the view with no terminal.
 import system { FakeDisk }
 import ./calls { Figure, explanation }
 import ./dance
 import ./dancers { Dancer }
-import ./diagrams { bodies, sketch, sketch_of_picture }
+import ./diagrams { bodies, sketch }
 import ./floor { Floor }
 import ./model { Bodies }
 import ./names { Name, NamedCall, StrictName, all_names }
 import ./pairs { Who }
+import ./practice {
+  Practice, backspace, between, calls_panel, down, escape, floor_panel, hint, one_line, open,
+  pictured_floor, save, to_facing_lines, under_the_list, undo, up,
+}
 import ./reachable { ways_from_home }
 
 with Fs, Disk, FileInfo, FileControl = FakeDisk.new()
-
-const up = "\x1b[A"
-const down = "\x1b[B"
-const save = "\x13"
-const open = "\x0f"
-const backspace = "\x7f"
-const escape = "\x1b"
-const hint = "\x14"
-const undo = "\x1a"
-
-type Practice { app: App, session: ui.Session }
-
-// Begins on the open floor.
-fn Practice.new() -> Practice {
-  var practice = Practice { app: App.new(1), session: ui.Session.new((80, 24)) }
-  _ = practice.press("0\r")
-  practice
-}
-
-// Returns the text on the screen after these keys are typed.
-fn Practice.press(edit self, keys: Str) -> Text {
-  @session.send_keys(keys)
-  @frame().text()
-}
-
-fn Practice.frame(edit self) -> tui.Frame {
-  @session.render((edit provider) => with ui.View = edit provider { show(edit @app, "notes") })
-}
-
-// Returns the screen once the dancers have stopped.
-fn Practice.watch(edit self) -> Text {
-  while not @app.motion.is_still() {
-    @session.advance(tick)
-    _ = @press("")
-  }
-
-  @press("")
-}
 
 test "the dancers walk through a call, and the caller is told when they're home" {
   var practice = Practice.new()
@@ -83,11 +48,6 @@ test "a long sequence shows its latest calls" {
   expect screen.contains("31. turn back") and not screen.contains("1. heads trade")
 }
 
-// The words in the panel on the right, as one line.
-fn calls_panel(screen: Str) -> Text {
-  screen.lines().filter_map(line => line.split_text("│").get(3)).join(" ").words().list().join(" ")
-}
-
 test "every call is listed, and its whole explanation fits on the screen" {
   var practice = Practice.new()
   for figure in Figure.all {
@@ -95,13 +55,6 @@ test "every call is listed, and its whole explanation fits on the screen" {
     expect panel.contains(figure.title) and panel.contains(explanation(figure))
     expect panel.contains("Ready: ") or panel.contains("Nobody is positioned for it.")
   }
-}
-
-// The call that's marked in the list.
-fn Practice.marked(edit self) -> Text? {
-  runs = @frame().runs()[2..10].flat_map(row => row)
-  marked = try runs.first_where(run => run.style.reverse and not run.text.starts_with("["))
-  copy marked.text.trim()
 }
 
 test "the arrows mark each call in the list in its turn, and the floor keeps its size" {
@@ -137,13 +90,6 @@ test "Tab finishes a call, and the arrows choose another for the same dancers" {
 test "a session begins with an easy scramble" {
   app = App.new(1)
   expect app.scramble?.level == :easy and not app.sequence.floor.is_home()
-}
-
-// The part of the screen's text that's between two phrases.
-fn between(screen: Str, opening: Str, closing: Str) -> Text {
-  text = screen.words().list().join(" ")
-  (_, some(rest)) = text.cut_text(opening) else panic("the screen doesn't say {opening}")
-  rest.cut_text(closing).0
 }
 
 test "following the hints brings any scramble home by the shortest way" {
@@ -190,7 +136,7 @@ test "the wordiest way home fits on the screen" {
   message = "Everyone's home, in 1000 calls! It can be done in 7: {way}. Ctrl-S saves your calls."
   var practice = Practice.new()
   practice.app.say(:good, message)
-  expect practice.press("").words().list().join(" ").contains(message)
+  expect one_line(practice.press("")).contains(message)
 }
 
 test "a first hint gives away only one call, at each new position and in each new round" {
@@ -330,51 +276,57 @@ fn reason_for_refusing(floor: Floor, call: Call) -> Text {
   panic("the model refuses {call.words()}, but it was danced")
 }
 
-fn Practice.call(edit self, edit round: Round, call: Call) {
-  before = @app.sequence.floor
-  screen = @press("{call.words()}\r")
-  said = screen.words().list().join(" ")
+fn call_and_check(edit practice: Practice, edit round: Round, call: Call) {
+  before = practice.app.sequence.floor
+  screen = practice.press("{call.words()}\r")
+  said = one_line(screen)
   if model.after(round.now(), call) is some(ended) {
     round.past.push(ended)
     expect said.contains("Everyone's home") == round.is_won() and not said.contains("Refused")
 
     // The dancers set off from where they stood.
-    expect sketch_of_picture(screen, 5, 4) == sketch(before)
+    expect pictured_floor(screen) == sketch(before)
   } else {
     expect said.contains("Refused: {call.words()}. {reason_for_refusing(before, call)}")
   }
 }
 
-fn Practice.take_step(edit self, edit round: Round, step: Step) {
+fn take_step(edit practice: Practice, edit round: Round, step: Step) {
   match step {
-    :accepted(choice) => @call(edit round, round.choose(choice, is_accepted: true))
-    :refused(choice) => @call(edit round, round.choose(choice, is_accepted: false))
+    :accepted(choice) =>
+      call_and_check(edit practice, edit round, round.choose(choice, is_accepted: true))
+    :refused(choice) =>
+      call_and_check(edit practice, edit round, round.choose(choice, is_accepted: false))
     :follow_hint => {
-      _ = @press(hint)
+      _ = practice.press(hint)
       if round.now() == model.home() { return }
-      way = between(@press(hint), "The way home: ", ".")
+      way = between(practice.press(hint), "The way home: ", ".")
       for line in way.split_text(", ") {
-        @call(edit round, typing.parse(line).plain_call(@app.sequence.floor))
+        call_and_check(
+          edit practice,
+          edit round,
+          typing.parse(line).plain_call(practice.app.sequence.floor),
+        )
       }
 
       expect round.is_won()
     }
     :take_back => {
-      _ = @press(undo)
+      _ = practice.press(undo)
       round.past.truncate(max(round.past.size - 1, 1))
     }
     :keep => {
       had = notes.read_lines("notes")
-      expect @press(save).contains("Saved in") == round.is_won()
+      expect practice.press(save).contains("Saved in") == round.is_won()
       expect round.is_won() or notes.read_lines("notes") == had
     }
     :open_floor => {
-      _ = @press("0\r")
+      _ = practice.press("0\r")
       round = Round { past: [model.home()] }
     }
     :new_round => {
-      _ = @press("1\r")
-      round = Round.of(self)
+      _ = practice.press("1\r")
+      round = Round.of(practice)
       expect round.now() != model.home()
     }
   }
@@ -384,7 +336,7 @@ fn Practice.take_step(edit self, edit round: Round, step: Step) {
 fn check_against_model(steps: [(Step, Bool)]) {
   var practice = Practice.new(), round = Round { past: [model.home()] }
   for (step, waits) in steps {
-    practice.take_step(edit round, step)
+    take_step(edit practice, edit round, step)
     floor = practice.app.sequence.floor
     expect bodies(floor) == round.now()
     if not waits {
@@ -393,7 +345,7 @@ fn check_against_model(steps: [(Step, Bool)]) {
     }
 
     screen = practice.watch()
-    expect sketch_of_picture(screen, 5, 4) == sketch(floor)
+    expect pictured_floor(screen) == sketch(floor)
     expect screen.contains("╭ {formations.name(floor)} ─")
   }
 }
@@ -444,20 +396,21 @@ test "the list says truly who is ready for each call, wherever the dancers have 
 }
 
 // Types one key, and checks that the round is dropped only if the caller asked for another.
-fn Practice.press_and_check_round(edit self, key: Str) {
-  (scramble, before) = (@app.scramble, @app.sequence)
-  is_asked =
-    key == "\r" and @app.page is none and @app.typed.replace(" ", "") is "0" | "1" | "2" | "3"
-  _ = @press(key)
-  after = @app.sequence
+fn press_and_check_round(edit practice: Practice, key: Str) {
+  (scramble, before) = (practice.app.scramble, practice.app.sequence)
+  is_asked = key == "\r"
+    and practice.app.page is none
+    and practice.app.typed.replace(" ", "") is "0" | "1" | "2" | "3"
+  _ = practice.press(key)
+  after = practice.app.sequence
   if is_asked {
-    expect after.calls.is_empty() and @app.typed == ""
+    expect after.calls.is_empty() and practice.app.typed == ""
     return
   }
 
   kept = before.calls.first_items(before.calls.size - if key == undo { 1 } else { 0 })
   expect (key, after.calls.starts_with(kept)) == (key, true)
-  expect @app.scramble == scramble and after.start == before.start
+  expect practice.app.scramble == scramble and after.start == before.start
 }
 
 // All the keys of ASCII, and some that aren't, but for Ctrl-C and Ctrl-Q, which quit.
@@ -478,7 +431,7 @@ test "no key drops the round, whatever the line holds, but Enter on a round's nu
   for key in every_key() {
     var practice = Practice { app: begun.app, session: ui.Session.new((80, 24)) }
     _ = practice.press("")
-    practice.press_and_check_round(key)
+    press_and_check_round(edit practice, key)
   }
 }
 
@@ -494,22 +447,8 @@ test "no run of keys drops the round, unless it asks for another" (choices: Choi
       _ = practice.press("turn back\r")
     }
 
-    practice.press_and_check_round(keys[choice % keys.size])
+    press_and_check_round(edit practice, keys[choice % keys.size])
   }
-}
-
-const to_facing_lines = "heads square through\rstar through\r"
-
-// Where the picture shows the dancers, once they've stopped.
-fn Practice.picture(edit self) -> Text { sketch_of_picture(@watch(), 5, 4) }
-
-// Checks that the line is refused under that name and moves nobody, and returns the screen's words.
-fn Practice.refuse(edit self, line: Str, name: Str) -> Text {
-  (before, listed) = (@picture(), @app.sequence.calls.size)
-  said = @press("{line}\r").words().list().join(" ")
-  expect said.contains("Refused: {name}. ")
-  expect @picture() == before and @app.sequence.calls.size == listed
-  said
 }
 
 test "from facing lines two ladies can chain, but not four" {
@@ -611,11 +550,6 @@ test "the couples in a line can partner trade, but not its two ends" {
   expect practice.picture() == ". . . . / D^ c^ C^ b^ / dv Av av Bv / . . . ."
 }
 
-// The words in the panel on the left, as one line.
-fn floor_panel(screen: Str) -> Text {
-  screen.lines().filter_map(line => line.split_text("│").get(1)).join(" ").words().list().join(" ")
-}
-
 test "a small window says so in the floor's place, and the keys go on working" {
   var practice = Practice.new()
   practice.session.resize((60, 18))
@@ -677,18 +611,6 @@ test "Tab finishes a number as the call that it begins, and nobody is ready unti
   screen = practice.press("\t")
   expect practice.app.typed == "{number} ladies chain"
   expect screen.contains("Ready: ") and not screen.contains("Enter begins")
-}
-
-// Calls each line, and returns the picture as the owner writes it, without its empty spots.
-fn Practice.dance(edit self, lines: Str) -> Text {
-  for line in lines.split_text(", ") {
-    listed = @app.sequence.calls.size
-    _ = @press("{line}\r")
-    expect (line, @app.sequence.calls.size) == (line, listed + 1)
-  }
-
-  rows = @picture().split_text(" / ").map(row => row.words().filter(word => word != ".").join(" "))
-  rows.filter(row => not row.is_empty()).join(" / ")
 }
 
 test "a figure that callers know by heart comes home, and is saved with its number" {
@@ -882,22 +804,6 @@ fn every_readiness() -> Map<(Name, List<Who>), List<Call>> {
   found
 }
 
-// Makes these calls from home without drawing the screen, which is much quicker than typing them.
-fn Practice.after(way: [Call]) -> Practice {
-  var practice = Practice.new()
-  for call in way {
-    practice.app.typed = call.words()
-    practice.app.enter()
-  }
-
-  practice
-}
-
-// The words under the list of calls.
-fn under_the_list(screen: Str) -> Text {
-  calls_panel(screen).cut_text(" more ").1 else panic("nothing is under the list")
-}
-
 fn is_refused_at_enter(take app: App) -> Bool {
   app.enter()
   app.message.text.starts_with("Refused: ")
@@ -924,13 +830,6 @@ test "for every name and group, the list is shown whole, and warns just when Ent
       }
     }
   }
-}
-
-// Types on an empty line, and returns what the list says after the call's whole explanation.
-fn Practice.verdict(edit self, line: Str) -> Text {
-  _ = @press(escape)
-  said = under_the_list(@press(line))
-  said.strip_prefix("{typing.parse(line).name.explanation()} ") else panic("it says {said}")
 }
 
 test "the boys are warned off a slide through that everyone can dance" {
@@ -1002,7 +901,7 @@ test "any window from 40 by 10 up shows a refusal, what's typed, and what Enter 
   for columns in 40..=82 {
     for rows in 10..=25 {
       practice.session.resize((columns, rows))
-      said = practice.press("").words().list().join(" ")
+      said = one_line(practice.press(""))
       expect (columns, rows, wanted.filter(words => not said.contains(words)))
         == (columns, rows, [])
     }
