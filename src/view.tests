@@ -369,6 +369,13 @@ test "a long round, with every kind of step, goes as the model says" {
   check_against_model(steps)
 }
 
+// What the list should say after an explanation, if these are the groups who can dance the call.
+fn expected_verdict(called: Who, ready: [Who]) -> Text {
+  if ready.is_empty() { return "Nobody is positioned for it." }
+  groups = if ready.has(:everyone) { "everyone" } else { ready.map(who => who.name).join(", ") }
+  if ready.has(called) { "Ready: {groups}" } else { "Not for {called.name}. Ready: {groups}" }
+}
+
 test "the list says truly who is ready for each call, wherever the dancers have got to" {
   var practice = Practice.new()
   _ = practice.press(
@@ -385,9 +392,7 @@ test "the list says truly who is ready for each call, wherever the dancers have 
   set = bodies(practice.app.sequence.floor)
   for figure in Figure.all {
     ready = Who.all.filter(who => model.after(set, Call { who, figure }) is not none)
-    names = if ready.has(:everyone) { "everyone" } else { ready.map(who => who.name).join(", ") }
-    line = if ready.is_empty() { "Nobody is positioned for it." } else { "Ready: {names}" }
-    expect calls_panel(practice.press(down)).ends_with(line)
+    expect calls_panel(practice.press(down)).ends_with(expected_verdict(:everyone, ready))
 
     runs = practice.frame().runs().flat_map(row => row)
     listed = runs.first_where(run => run.text.trim() == figure.title) else panic("it isn't listed")
@@ -515,17 +520,9 @@ test "under a strict name, the screen says who is ready just as Enter finds them
       _ = practice.press(undo)
     }
 
-    groups = if ready.has(:everyone) { "everyone" } else { ready.map(who => who.name).join(", ") }
     for at, who in Who.all {
-      line = if ready.is_empty() {
-        "Nobody is positioned for it."
-      } else if ready.has(who) {
-        "Ready: {groups}"
-      } else {
-        "Not for {who.name}. Ready: {groups}"
-      }
-
-      expect panels[at].ends_with("{Name.strict(name).explanation()} {line}")
+      verdict = expected_verdict(who, ready)
+      expect panels[at].ends_with("{Name.strict(name).explanation()} {verdict}")
     }
   }
 }
@@ -813,17 +810,10 @@ test "for every name and group, the list is shown whole, and warns just when Ent
   set_time_limit(120s)
   for (name, ready), way in every_readiness() {
     var practice = Practice.after(way)
-    groups = if ready.has(:everyone) { "everyone" } else { ready.map(who => who.name).join(", ") }
     for who in Who.all {
       practice.app.typed = NamedCall { who, name }.words()
-      verdict = if not is_refused_at_enter(practice.app) {
-        "Ready: {groups}"
-      } else if ready.is_empty() {
-        "Nobody is positioned for it."
-      } else {
-        "Not for {who.name}. Ready: {groups}"
-      }
-
+      expect is_refused_at_enter(practice.app) == not ready.has(who)
+      verdict = expected_verdict(who, ready)
       for size in [(160, 50), (80, 24)] {
         practice.session.resize(size)
         expect under_the_list(practice.press("")) == "{name.explanation()} {verdict}"
