@@ -62,7 +62,7 @@ pub fn Practice.watch(edit self) -> Text {
 // Where the picture shows the dancers, once they've stopped.
 pub fn Practice.picture(edit self) -> Text { pictured_floor(@watch()) }
 
-// Calls each line, and returns the picture as the owner writes it, without its empty spots.
+// Calls each line, checks that it was danced, and returns the picture.
 pub fn Practice.dance(edit self, lines: Str) -> Text {
   for line in lines.split_text(", ") {
     listed = @app.sequence.calls.size
@@ -70,8 +70,7 @@ pub fn Practice.dance(edit self, lines: Str) -> Text {
     expect (line, @app.sequence.calls.size) == (line, listed + 1)
   }
 
-  rows = @picture().split_text(" / ").map(row => row.words().filter(word => word != ".").join(" "))
-  rows.filter(row => not row.is_empty()).join(" / ")
+  @picture()
 }
 
 // Checks that the line is refused under that name and moves nobody, and returns the screen's words.

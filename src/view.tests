@@ -612,9 +612,10 @@ test "Tab finishes a number as the call that it begins, and nobody is ready unti
 
 test "a figure that callers know by heart comes home, and is saved with its number" {
   var practice = Practice.new()
-  expect practice.dance("heads lead right") == "D> c< A> b< / d> C< a> B<"
-  expect practice.dance("circle to a line") == "C> b< / c> B< / D> a< / d> A<"
-  expect practice.dance("star through, square thru three") == "C^ b^ / cv Bv / D^ a^ / dv Av"
+  expect practice.dance("heads lead right") == ". . . . / D> c< A> b< / d> C< a> B< / . . . ."
+  expect practice.dance("circle to a line") == ". C> b< . / . c> B< . / . D> a< . / . d> A< ."
+  expect practice.dance("star through, square thru three")
+    == ". C^ b^ . / . cv Bv . / . D^ a^ . / . dv Av ."
   expect practice.press("allemande left\rpromenade\r").contains("Everyone's home, in 6 calls!")
   expect practice.press(save).contains("Saved in notes.")
   expect notes.read_lines("notes")[4] == "  4. square through 3"
@@ -622,12 +623,24 @@ test "a figure that callers know by heart comes home, and is saved with its numb
 
 test "the everyday calls from home" {
   (line, listed, ended) = each(
-    ("heads square through 2", "heads square through 2", "D> a< A> b< / d> C< c> B<"),
-    ("heads square through 3", "heads square through 3", "C^ c^ / D> b< / d> B< / av Av"),
-    ("heads flutterwheel", "heads flutter wheel", "cv Av / D> b< / d> B< / C^ a^"),
-    ("boys run", "boys run", "C^ cv / d> B> / D< b< / a^ Av"),
-    ("heads sq", "heads square through", "D> c< C> b< / d> A< a> B<"),
-    ("heads square thru 4", "heads square through", "D> c< C> b< / d> A< a> B<"),
+    (
+      "heads square through 2",
+      "heads square through 2",
+      ". . . . / D> a< A> b< / d> C< c> B< / . . . .",
+    ),
+    (
+      "heads square through 3",
+      "heads square through 3",
+      ". C^ c^ . / D> . . b< / d> . . B< / . av Av .",
+    ),
+    ("heads flutterwheel", "heads flutter wheel", ". cv Av . / D> . . b< / d> . . B< / . C^ a^ ."),
+    ("boys run", "boys run", ". C^ cv . / d> . . B> / D< . . b< / . a^ Av ."),
+    ("heads sq", "heads square through", ". . . . / D> c< C> b< / d> A< a> B< / . . . ."),
+    (
+      "heads square thru 4",
+      "heads square through",
+      ". . . . / D> c< C> b< / d> A< a> B< / . . . .",
+    ),
   )
 
   var practice = Practice.new()
@@ -644,30 +657,31 @@ test "at home, lead right and run need the right dancers, and there's no fifth h
 
 test "waves become two-faced lines, from which the hint is a ferris wheel" {
   var practice = Practice.new()
-  expect practice.dance("heads square through, swing through") == "c> b> / A< B< / D> C> / d< a<"
+  expect practice.dance("heads square through, swing through")
+    == ". c> b> . / . A< B< . / . D> C> . / . d< a< ."
   expect practice.press("").contains("╭ Waves ─")
-  expect practice.dance("boys run") == "A> B> / c> b> / d< a< / D< C<"
+  expect practice.dance("boys run") == ". A> B> . / . c> b> . / . d< a< . / . D< C< ."
   expect practice.press("").contains("╭ Two-faced lines ─")
   expect practice.press(hint).contains("Home is 2 calls away. Try ferris wheel,")
-  expect practice.dance("ferris wheel") == "D> C> c< b< / d> a> A< B<"
+  expect practice.dance("ferris wheel") == ". . . . / D> C> c< b< / d> a> A< B< / . . . ."
   _ = practice.press(undo)
-  expect practice.dance("wheel and deal") == "D> c< C> b< / d> A< a> B<"
+  expect practice.dance("wheel and deal") == ". . . . / D> c< C> b< / d> A< a> B< / . . . ."
 }
 
 test "left-hand waves can swing through, but have no couples to wheel and deal" {
   var practice = Practice.new()
   expect practice.dance("heads square through, swing through, turn back")
-    == "c< b< / A> B> / D< C< / d> a>"
+    == ". c< b< . / . A> B> . / . D< C< . / . d> a> ."
   expect practice.refuse("wheel and deal", "wheel and deal").contains("aren't side by side")
-  expect practice.dance("swing through") == "D< C< / c> b> / d< a< / A> B>"
+  expect practice.dance("swing through") == ". D< C< . / . c> b> . / . d< a< . / . A> B> ."
 }
 
 test "after right and left through, the dancers can veer left or dive through" {
   var practice = Practice.new()
   _ = practice.dance("heads square through, right and left through")
-  expect practice.dance("veer left") == "A> B> / c> b> / d< a< / D< C<"
+  expect practice.dance("veer left") == ". A> B> . / . c> b> . / . d< a< . / . D< C< ."
   _ = practice.press(undo)
-  expect practice.dance("dive through") == "D> A> a< b< / d> c> C< B<"
+  expect practice.dance("dive through") == ". . . . / D> A> a< b< / d> c> C< B< / . . . ."
 }
 
 test "the everyday calls from facing lines" {
@@ -678,9 +692,9 @@ test "the everyday calls from facing lines" {
   }
 
   (call, ended) = each(
-    ("flutter wheel", "cv Av bv Bv / D^ d^ C^ a^"),
-    ("lead right", "c< A> b< B> / D< d> C< a>"),
-    ("wheel and deal", "D^ c^ / C^ b^ / dv Av / av Bv"),
+    ("flutter wheel", ". . . . / cv Av bv Bv / D^ d^ C^ a^ / . . . ."),
+    ("lead right", ". . . . / c< A> b< B> / D< d> C< a> / . . . ."),
+    ("wheel and deal", ". D^ c^ . / . C^ b^ . / . dv Av . / . av Bv ."),
   )
 
   expect practice.dance(call) == ended
@@ -690,10 +704,11 @@ test "couples of one sex can wheel and circle, but not run or make an arch" {
   var practice = Practice.new()
   _ = practice.press("{to_facing_lines}centers half sashay\r")
   expect practice.refuse("boys run", "boys run").contains("[A] and [B] are a pair.")
-  expect practice.dance("pass through, wheel and deal") == "Bv Av / av dv / b^ c^ / C^ D^"
+  expect practice.dance("pass through, wheel and deal")
+    == ". Bv Av . / . av dv . / . b^ c^ . / . C^ D^ ."
   _ = practice.dance("centers pass through")
   expect practice.refuse("dive through", "dive through").contains("are both girls.")
-  expect practice.dance("circle to a line") == "Bv Av cv bv / d^ a^ C^ D^"
+  expect practice.dance("circle to a line") == ". . . . / Bv Av cv bv / d^ a^ C^ D^ / . . . ."
 }
 
 test "after going through all twenty-eight calls, a short form that fits two asks which" {
@@ -714,15 +729,16 @@ test "the heads slide through from home, however it's spelled, but not everyone"
   var practice = Practice.new()
   expect practice.refuse("slide through", "slide through").contains("would collide")
   line = each("heads slide through", "heads slide thru", "heads sl")
-  expect practice.dance(line) == "D> A> a< b< / d> c> C< B<"
+  expect practice.dance(line) == ". . . . / D> A> a< b< / d> c> C< B< / . . . ."
   expect practice.press("").lines().any(row => row.trim() == "1. heads slide through")
 }
 
 test "a figure with a slide through comes home, and is saved with it" {
   var practice = Practice.new()
   _ = practice.dance("heads square through, dosado, swing through, boys run, bend the line")
-  expect practice.dance("right and left through, flutter wheel") == "dv Av av Bv / D^ c^ C^ b^"
-  expect practice.dance("slide through") == "D> c< C> b< / d> A< a> B<"
+  expect practice.dance("right and left through, flutter wheel")
+    == ". . . . / dv Av av Bv / D^ c^ C^ b^ / . . . ."
+  expect practice.dance("slide through") == ". . . . / D> c< C> b< / d> A< a> B< / . . . ."
   expect practice.press("allemande left\rpromenade\r").contains("Everyone's home, in 10 calls!")
   expect practice.press(save).contains("Saved in notes.")
   expect notes.read_lines("notes")[8] == "  8. slide through"
@@ -730,11 +746,12 @@ test "a figure with a slide through comes home, and is saved with it" {
 
 test "boys who face boys can slide through, but not star through" {
   var practice = Practice.new()
-  expect practice.dance("heads half sashay, heads square through") == "D> C< c> b< / d> a< A> B<"
+  expect practice.dance("heads half sashay, heads square through")
+    == ". . . . / D> C< c> b< / d> a< A> B< / . . . ."
   expect practice.refuse("star through", "star through").contains("It takes a boy facing a girl")
-  expect practice.dance("slide through") == "C^ Dv bv c^ / av d^ B^ Av"
+  expect practice.dance("slide through") == ". . . . / C^ Dv bv c^ / av d^ B^ Av / . . . ."
   _ = practice.press(undo)
-  expect practice.dance("boys slide through") == "C^ Dv c> b< / d> a< B^ Av"
+  expect practice.dance("boys slide through") == ". . . . / C^ Dv c> b< / d> a< B^ Av / . . . ."
 }
 
 test "nobody slides through unless they face another who was called" {
@@ -750,9 +767,9 @@ test "nobody slides through unless they face another who was called" {
 test "the hint is a slide through, where that's the shortest way" {
   var practice = Practice.new()
   expect practice.dance("ladies chain, heads lead right, ladies chain, centers half sashay")
-    == "D> C< d> c< / a> b< A> B<"
+    == ". . . . / D> C< d> c< / a> b< A> B< / . . . ."
   expect practice.press(hint).contains("Home is 3 calls away. Try slide through,")
-  expect practice.dance("slide through") == "C^ Dv cv d^ / bv a^ B^ Av"
+  expect practice.dance("slide through") == ". . . . / C^ Dv cv d^ / bv a^ B^ Av / . . . ."
 }
 
 test "sl shows slide through and who is ready, and s asks which of four" {
@@ -768,7 +785,7 @@ test "sl shows slide through and who is ready, and s asks which of four" {
 test "the caller is told when a slide through would leave no way home" {
   var practice = Practice.new()
   _ = practice.dance("half sashay, heads star through, circle to a line, centers square through")
-  expect practice.dance("centers trade") == "C> B< / bv av / c^ d^ / D> A<"
+  expect practice.dance("centers trade") == ". C> B< . / . bv av . / . c^ d^ . / . D> A< ."
   expect practice.verdict("sl") == "Not for everyone. Ready: centers, ends, boys, girls"
   _ = practice.press(escape)
   expect practice.refuse("slide through", "slide through")
