@@ -124,7 +124,7 @@ test "from every position, a note that's read back and typed in brings the dance
   expect unwritten.all(call => ways.all((floor, _) => dance.after(floor, call) is none))
 }
 
-test "a note from before the everyday calls, with all sixteen of the first, still gets home" {
+test "a note that a caller already has is read as the same figures, and gets home" {
   note = """
     From home, in 19 calls:
       1. circle left
@@ -149,7 +149,27 @@ test "a note from before the everyday calls, with all sixteen of the first, stil
     """
   reading = read_back(note)
   expect reading.gets_home()
-  expect Set.of(reading.calls.map(call => call.figure)) == Set.of(calls.Figure.all[..16])
+  expect reading.calls.map(call => call.figure) == [
+    :circle_left,
+    :circle_right,
+    :dosado,
+    :half_sashay,
+    :trade,
+    :turn_back,
+    :allemande_left,
+    :right_and_left_grand,
+    :promenade,
+    :square_through,
+    :right_and_left_through,
+    :pass_through,
+    :trade_by,
+    :star_through,
+    :ladies_chain,
+    :bend_the_line,
+    :circle_right,
+    :right_and_left_through,
+    :ladies_chain,
+  ]
 }
 
 test "long notes that begin alike are all saved, and each reads back from the file" {

@@ -9,9 +9,9 @@ fn way_in_words(start: Floor) -> Text? {
 expect way_in_words(Floor.home()) == ""
 expect way_in_words(floor_of(corner_box)) == "allemande left, promenade"
 
-test "each of the everyday calls is hinted, where it's the shortest way" {
+test "each figure is hinted, where it's the shortest way" {
   set_time_limit(120s)
-  var unhinted = Set.of(Figure.all[16..])
+  var unhinted = Set.of(Figure.all)
   for floor, way in ways_home() {
     if way.first() is some(first) and unhinted.has(first.figure) {
       for call in way_home(floor) else panic("it has a way home") {
@@ -20,7 +20,8 @@ test "each of the everyday calls is hinted, where it's the shortest way" {
     }
   }
 
-  expect unhinted.keys() == []
+  // This only takes everyone to the opposite wall, and a promenade gets home from any wall.
+  expect unhinted.keys() == [:right_and_left_grand]
 }
 
 test "every position has a way home, and the search finds the shortest" {

@@ -6,7 +6,7 @@ import ./practice { Practice, escape, hint, save, to_facing_lines, undo }
 
 with Fs, Disk, FileInfo, FileControl = FakeDisk.new()
 
-test "the everyday calls from home" {
+test "square through, flutter wheel and run are danced from home, and listed by name" {
   (line, listed, ended) = each(
     (
       "heads square through 2",
@@ -40,7 +40,7 @@ test "at home, lead right and run need the right dancers, and there's no fifth h
   expect practice.picture() == diagrams.home
 }
 
-test "the everyday calls from facing lines" {
+test "facing lines can flutter wheel, lead right or wheel and deal, but not veer or swing" {
   var practice = Practice.new()
   _ = practice.press(to_facing_lines)
   for line in ["swing through", "veer left", "circle to a line", "dive through", "ferris wheel"] {
