@@ -9,9 +9,9 @@ fn is_as_it_sounds(name: StrictName, before: Floor, ended: Floor) -> Bool {
   moved = Dancer.all.filter(dancer => ended.place(dancer) != before.place(dancer))
   crossed = moved.count(dancer => ended.place(dancer) == (before.place(dancer) + 4) % 8)
   only_girls = not moved.any(dancer => dancer.is_boy)
-  match name {
-    :four_ladies | :four_ladies_by_digit => only_girls and crossed == 4
-    :two_ladies | :two_ladies_by_digit => only_girls and moved.size >= 2 and crossed <= 2
+  match name.rule {
+    :four_ladies => only_girls and crossed == 4
+    :two_ladies => only_girls and moved.size >= 2 and crossed <= 2
     :partner_trade => moved.size >= 2 and moved.all(dancer => {
       facing = before.facing(dancer)
       [facing.left, facing.right].any(side => {
