@@ -1,4 +1,5 @@
 import ./calls { all_calls }
+import ./names { all_names }
 
 fn every_call() -> List<NamedCall> {
   Who.all.flat_map(who => all_names.map(name => NamedCall { who, name }))
@@ -102,7 +103,9 @@ test "a short form that could be allemande left, or a call for all, asks which" 
   expect parse("all lea").words() == "lead right"
 }
 
-test "any line can be read" (line: Text) { expect read(line).names.size <= all_names.size }
+test "any line can be read" (line: Text) {
+  expect (read(line).names else []).size <= all_names.size
+}
 
 test "saying only who is called is no call" {
   expect parse(each("boys", "girls")) fails :no_figure
