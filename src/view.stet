@@ -1,5 +1,4 @@
-// What the screen shows, and what each key does.
-import io
+// What the screen shows. The keys are in shortcuts.stet.
 import extra/term_ui as ui
 import extra/tui { Style }
 import ./app { App, Opening, Tone }
@@ -8,9 +7,8 @@ import ./calls { Call }
 import ./formations
 import ./grid
 import ./motion { Motion }
-import ./notes
 import ./picture
-import ./typing
+import ./shortcuts
 
 // The time from one step of the animation to the next.
 pub const tick = 50ms
@@ -20,8 +18,6 @@ const least_panel_rows = grid.size + 2
 const message_rows = 3
 const call_line_rows = 1
 
-const help: Str = embed "help.txt"
-const key_help = "? help  0-3 Enter: new round  ^T hint  ^Z undo  ^S save  ^O notes  ^Q quit"
 const too_small = "The window is too small."
 
 table style_of(tone: Tone) -> Style {
@@ -39,21 +35,7 @@ table what_enter_does(opening: Opening) -> Str {
 
 pub fn show(edit app: App, notes_path: Path) {
   ui.with_size((columns, rows) => lay_out(edit app, columns, rows))
-
-  ui.intercept_keys(event => {
-    asks_for_help = event is :key(:char('?'), :plain) and app.page is none and app.typed.is_empty()
-    if asks_for_help {
-      app.open_page("How to call", help.lines().map(line => copy line))
-    }
-
-    asks_for_help
-  })
-
-  if ui.is_pressed(:char('t'), mods: :ctrl) { app.hint() }
-  if ui.is_pressed(:char('z'), mods: :ctrl) { app.undo() }
-  if ui.is_pressed(:char('s'), mods: :ctrl) { save_note(edit app, notes_path) }
-  if ui.is_pressed(:char('o'), mods: :ctrl) { open_notes(edit app, notes_path) }
-  if ui.is_pressed(:char('q'), mods: :ctrl) { ui.quit() }
+  shortcuts.in_practice(edit app, notes_path)
   if not app.motion.is_still() and ui.every("motion", tick) { app.tick() }
   page_dialog(edit app)
 }
@@ -78,7 +60,9 @@ fn lay_out(edit app: App, columns: Size, rows: Size) {
     })
 
     call_line(edit app, columns - 2)
-    if spare_rows >= 2 { ui.label(key_help, style: Style { dim: true }) }
+    if spare_rows >= 2 {
+      ui.label(shortcuts.practice_reminder, style: Style { dim: true })
+    }
   })
 }
 
@@ -97,36 +81,12 @@ fn dance_floor(motion: Motion) {
   })
 }
 
-fn save_note(edit app: App, path: Path) {
-  notes.save(path, app.sequence) catch e {
-    return app.say(:bad, match e {
-      notes.NotHome(_) => "Not saved. A note has to be a sequence that brings everyone home."
-      io.Error(problem) => "Not saved. {problem}"
-    })
-  }
-
-  app.say(:good, "Saved in {path.display()}.")
-}
-
-fn open_notes(edit app: App, path: Path) {
-  lines = notes.read_lines(path) catch e { return app.say(:bad, "Can't read your notes. {e}") }
-  if lines.is_empty() {
-    return app.say(:plain, "You have no notes yet. Bring everyone home, and then press Ctrl-S.")
-  }
-
-  app.open_page("Calling notes", lines)
-}
-
 fn page_dialog(edit app: App) {
   page = app.page else return
   ui.dialog("page", page.title, width: :percent(100), height: :percent(100), () => {
     ui.scroll_list("lines", page.lines.size, at => ui.text(page.lines[at]))
-    ui.label("↑ ↓ scroll  Esc close", style: Style { dim: true }, align: :right)
-    if ui.is_pressed(:escape) { app.page = none }
-    if ui.is_pressed(:char('q'), mods: :ctrl) { ui.quit() }
-
-    // This key means undo everywhere else, so it mustn't suspend the program here.
-    _ = ui.is_pressed(:char('z'), mods: :ctrl)
+    ui.label(shortcuts.page_reminder, style: Style { dim: true }, align: :right)
+    shortcuts.in_page(edit app)
   })
 }
 
@@ -172,14 +132,4 @@ fn call_line(edit app: App, columns: Int) {
   })
 
   if not fits_beside and notice is some(words) { ui.label(words, style: notice_style) }
-
-  if ui.is_pressed(:escape) { app.typed.clear() }
-  if ui.is_pressed(:tab) and typing.likeliest(app.typed) is some(call) { app.typed = call.words() }
-  if ui.is_pressed(:down) {
-    app.typed = typing.next_in_list(app.typed, is_forward: true).words()
-  }
-
-  if ui.is_pressed(:up) {
-    app.typed = typing.next_in_list(app.typed, is_forward: false).words()
-  }
 }

@@ -99,6 +99,8 @@ test "? opens the help only from an empty line" {
   expect practice.press("2?").contains("Call: 2?") and practice.app.page is none
 }
 
+const help: Str = embed "help.txt"
+
 test "all of the help fits on the screen" {
   var practice = Practice.new()
   screen = practice.press("?")
