@@ -13,12 +13,23 @@ import ./shortcuts
 // The time from one step of the animation to the next.
 pub const tick = 50ms
 
-// The floor needs a row for each of the grid's, and a border.
-const least_panel_rows = grid.size + 2
-const message_rows = 3
+// The heights of the screen's parts, from the top.
+const heading_rows = 1
+const least_panel_rows = grid.size + 2  // The grid has a border above it and below it.
+const calls_so_far_rows = 2
+const full_message_rows = 3
 const call_line_rows = 1
+const reminder_rows = 1
 
+// The empty columns on each side of the text above and below the panels.
+const margin = 1
+
+const prompt = "Call:"
+
+// In a narrow place these words wrap after "is". With less room than that takes, they're cramped.
 const too_small = "The window is too small."
+const too_small_columns = "The window is".size
+const too_small_rows = 2
 
 table style_of(tone: Tone) -> Style {
   :plain => Style {}
@@ -40,11 +51,25 @@ pub fn show(edit app: App, notes_path: Path) {
   page_dialog(edit app)
 }
 
+// Which parts of the screen there's room for. The panels get whatever rows are left.
+data Layout { has_heading: Bool, has_reminder: Bool, has_calls_so_far: Bool, message_rows: Size }
+
 // As the window gets shorter, the panels shrink to their least. Then the calls so far, the keys
 // and the heading give way, in that order, and only then the messages.
+fn Layout.to_fit(rows: Size) -> Layout {
+  free_rows = rows - least_panel_rows - call_line_rows
+  spare_rows = free_rows - full_message_rows
+  Layout {
+    has_heading: spare_rows >= heading_rows,
+    has_reminder: spare_rows >= heading_rows + reminder_rows,
+    has_calls_so_far: spare_rows >= heading_rows + reminder_rows + calls_so_far_rows,
+    message_rows: free_rows.clamp(0, full_message_rows),
+  }
+}
+
 fn lay_out(edit app: App, columns: Size, rows: Size) {
-  spare_rows = rows - least_panel_rows - message_rows - call_line_rows
-  if spare_rows >= 1 { heading(app) }
+  layout = Layout.to_fit(rows)
+  if layout.has_heading { heading(app) }
 
   // On its own, the row would be at least as tall as the list, and push the call line off.
   ui.with_size((_, panel_rows) => ui.row(height: :fixed(panel_rows), () => {
@@ -53,14 +78,14 @@ fn lay_out(edit app: App, columns: Size, rows: Size) {
     call_list.show(app.sequence.floor, app.typed)
   }))
 
-  ui.column(height: :fit, padding: (1, 0), () => {
-    if spare_rows >= 4 { calls_so_far(app.sequence.calls) }
-    ui.column(height: :fixed((message_rows + spare_rows).clamp(0, message_rows)), () => {
+  ui.column(height: :fit, padding: (margin, 0), () => {
+    if layout.has_calls_so_far { calls_so_far(app.sequence.calls) }
+    ui.column(height: :fixed(layout.message_rows), () => {
       ui.text(app.message.text, style: style_of(app.message.tone))
     })
 
-    call_line(edit app, columns - 2)
-    if spare_rows >= 2 {
+    call_line(edit app, columns - 2 * margin)
+    if layout.has_reminder {
       ui.label(shortcuts.practice_reminder, style: Style { dim: true })
     }
   })
@@ -75,7 +100,7 @@ fn dance_floor(motion: Motion) {
     ui.text(too_small, style: style_of(:bad))
 
     // The floor's place shrinks to nothing long before the window does, so say it at the top too.
-    if columns < "The window is".size or rows < 2 {
+    if columns < too_small_columns or rows < too_small_rows {
       ui.overlay(:top_left, width: :fill, () => ui.text(too_small, style: style_of(:bad)))
     }
   })
@@ -91,7 +116,7 @@ fn page_dialog(edit app: App) {
 }
 
 fn heading(app: App) {
-  ui.row(padding: (1, 0), () => {
+  ui.row(padding: (margin, 0), () => {
     ui.label("Call the Dancers Home", style: Style { bold: true })
     ui.spacer()
     ui.label(match app.scramble {
@@ -103,12 +128,13 @@ fn heading(app: App) {
 
 // Shows the last rows of the numbered calls.
 fn calls_so_far(calls: [Call]) {
-  ui.with_size(height: :fixed(2), (columns, rows) => {
+  gap = "  "
+  ui.with_size(height: :fixed(calls_so_far_rows), (columns, rows) => {
     var lines = List<Text>()
     for at, call in calls {
       entry = "{at + 1}. {call.words()}"
-      if lines.last() is some(last) and last.size + 2 + entry.size <= columns {
-        lines[lines.size - 1] += "  {entry}"
+      if lines.last() is some(last) and last.size + gap.size + entry.size <= columns {
+        lines[lines.size - 1] += gap + entry
       } else {
         lines.push(entry)
       }
@@ -118,18 +144,26 @@ fn calls_so_far(calls: [Call]) {
   })
 }
 
+// If the line holds a round's number, a notice goes beside it, or under it if both don't fit.
 fn call_line(edit app: App, columns: Int) {
   notice = app.typed_opening().map(opening => what_enter_does(opening))
-  notice_style = Style { color: :yellow, bold: true }
-  fits_beside = "Call: {app.typed}_ {notice else ""}".size <= columns  // The _ is the cursor.
-  ui.row(gap: 1, () => {
-    ui.label("Call:", style: Style { bold: true })
-    if ui.text_input("call", edit app.typed, placeholder: "type a call, then press Enter") {
-      app.enter()
-    }
+  if notice is some(words) and fits_beside(app.typed, words, columns) {
+    ui.row(gap: 1, () => input_and_notice(edit app, notice))
+  } else {
+    input_and_notice(edit app, notice)
+  }
+}
 
-    if fits_beside and notice is some(words) { ui.label(words, style: notice_style) }
+fn fits_beside(typed: Str, notice: Str, columns: Int) -> Bool {
+  "{prompt} {typed}_ {notice}".size <= columns  // The _ is the cursor.
+}
+
+fn input_and_notice(edit app: App, notice: Str?) {
+  ui.row(gap: 1, () => {
+    ui.label(prompt, style: Style { bold: true })
+    is_entered = ui.text_input("call", edit app.typed, placeholder: "type a call, then press Enter")
+    if is_entered { app.enter() }
   })
 
-  if not fits_beside and notice is some(words) { ui.label(words, style: notice_style) }
+  if notice is some(words) { ui.label(words, style: Style { color: :yellow, bold: true }) }
 }
