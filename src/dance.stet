@@ -46,9 +46,7 @@ pub fn perform(floor: Floor, call: Call) -> Routine {
   }
 
   // A promenade can't be used to skip the work of finding partners.
-  claim if succeeds and call.figure is :promenade {
-    every (boy, girl) in partners { floor.place(boy) / 2 == floor.place(girl) / 2 }
-  }
+  claim if succeeds and call.figure is :promenade { partners_share_walls(floor) }
 
   // **These calls never part a couple, or change which of the two is on the left.**
   claim if succeeds
@@ -127,6 +125,11 @@ spec fn Routine.shows_floor(self) -> Bool { @beats.last()?.floor == @floor }
 
 spec fn can_meet(floor: Floor, who: Who) -> Bool {
   floor.shape is :square or pairs.all_have_opposites(floor, who)
+}
+
+// Each wall has two places. This doesn't use `Floor.wall`, so that a slip there can't hide itself.
+spec fn partners_share_walls(floor: Floor) -> Bool {
+  every (boy, girl) in partners { floor.place(boy) / 2 == floor.place(girl) / 2 }
 }
 
 fn Routine.end_beat(edit self, swerve: Swerve) {

@@ -72,7 +72,7 @@ fn Routine.allemande_left(edit self) {
 
   // Each boy ends in the first place of a wall, which he shares with the girl that he then faces.
   @floor.reshape(:square)
-  if @floor.place(:boy_a) % 2 == 1 { @floor.move_round(1) }
+  if not @floor.is_first_at_wall(:boy_a) { @floor.move_round(1) }
   @face_for_grand()
   @end_beat(:straight)
 }
@@ -101,7 +101,7 @@ fn check_can_promenade(floor: Floor) {
   if floor.shape is not :square { fail Refusal.not_in_square }
   check_nobody_faces_out(floor)
   for (boy, girl) in partners {
-    if floor.place(boy) % 2 == 1 or floor.place(girl) != floor.place(boy) + 1 {
+    if not floor.is_first_at_wall(boy) or floor.wall(girl) != floor.wall(boy) {
       fail Refusal.not_with_partner(boy, girl)
     }
 
@@ -116,9 +116,7 @@ fn check_can_promenade(floor: Floor) {
 // Couples who are already at their own walls go the whole way round.
 fn Routine.promenade(edit self) {
   claim if succeeds { @shows_floor() }
-  claim if succeeds {
-    every (boy, girl) in partners { (old @floor).place(boy) / 2 == (old @floor).place(girl) / 2 }
-  }
+  claim if succeeds { partners_share_walls(old @floor) }
 
   check_can_promenade(@floor)
   steps = 8 - @floor.place(:boy_a)

@@ -52,6 +52,9 @@ const places_on_grid: [[[Place?; 4]; 4]; 3] = [
   [[none, 5, 4, none], [none, 6, 3, none], [none, 7, 2, none], [none, 0, 1, none]],
 ]
 
+// In a square, each wall has two places. Walls are counted counterclockwise from the south one.
+pub type Wall = u8 where it < 4
+
 // The direction from a place's wall toward the middle.
 pub table inward_from(place: Place) -> Direction {
   0..=1 => :north
@@ -133,6 +136,14 @@ pub fn Floor.dancer_in(self, place: Place) -> Dancer {
 pub fn Floor.neighbor(self, dancer: Dancer, direction: Direction) -> Dancer? {
   @dancer_at(try @spot(dancer).next(direction))
 }
+
+pub fn Floor.wall(self, dancer: Dancer) -> Wall { @place(dancer) / 2 }
+
+// A wall's first place is the one on the left of those who face in, where the boy stands at home.
+pub fn Floor.is_first_at_wall(self, dancer: Dancer) -> Bool { @place(dancer) % 2 == 0 }
+
+// Returns whoever shares this dancer's wall.
+pub fn Floor.other_at_wall(self, dancer: Dancer) -> Dancer { @dancer_in(@place(dancer) ^ 1) }
 
 pub fn Floor.face(edit self, dancer: Dancer, direction: Direction) {
   @facings[Int(dancer)] = direction

@@ -64,7 +64,7 @@ pub fn is_in_eight_chain(floor: Floor) -> Bool {
 // trade or turn back, and no word calls one of the two without the other, so it stays that way.
 pub fn is_dead_end(floor: Floor) -> Bool {
   floor.shape is :square and Dancer.all.all(dancer => {
-    other = floor.dancer_in(floor.place(dancer) ^ 1)
+    other = floor.other_at_wall(dancer)
     other.is_boy == dancer.is_boy
       and (faces_in(floor, dancer) and faces_out(floor, other)
         or faces_out(floor, dancer) and faces_in(floor, other))

@@ -23,8 +23,8 @@ pub fn Who.includes(self, floor: Floor, dancer: Dancer) -> Bool {
 // side at every wall, no call could part them, and there might be no way home.
 fn counts_as_head(floor: Floor, dancer: Dancer) -> Bool {
   if floor.shape is not :square { return dancer.is_head() }
-  wall = floor.place(dancer) / 2
-  wall == floor.place(:boy_a) / 2 or wall == floor.place(:boy_c) / 2
+  wall = floor.wall(dancer)
+  wall == floor.wall(:boy_a) or wall == floor.wall(:boy_c)
 }
 
 pub type Pair = (Dancer, Dancer)
