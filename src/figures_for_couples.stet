@@ -113,25 +113,6 @@ fn Routine.four_ladies_chain(edit self) {
   @end_beat(:left)
 }
 
-fn Routine.bend_the_line(edit self) {
-  claim if succeeds { @shows_floor() }
-
-  if not is_in_lines(@floor) { fail Refusal.not_in_lines }
-
-  for (left, right) in pairs.couples(@floor, :everyone) {
-    (center, end) = if @floor.spot(left).is_central() { (left, right) } else { (right, left) }
-    toward_center = @floor.spot(end).direction_to(@floor.spot(center))
-
-    // The end walks forward and the center backs up, so an end who faced out stays an end.
-    if not faces_in(@floor, center) { @floor.exchange(center, end) }
-    @floor.face(center, toward_center)
-    @floor.face(end, toward_center)
-  }
-
-  @reshape_crosswise()
-  @end_beat(:straight)
-}
-
 fn Routine.trade_by(edit self) {
   claim if succeeds { @shows_floor() }
 

@@ -1,8 +1,27 @@
-// The figures in which the couples of two lines wheel half way round. Each line folds into a box,
-// with the seats that are drawn in figures_for_boxes.stet. Left and right are as they'd be if the
-// whole line faced in.
+// The figures that start from two lines of four.
 part of dance
 
+fn Routine.bend_the_line(edit self) {
+  claim if succeeds { @shows_floor() }
+
+  if not is_in_lines(@floor) { fail Refusal.not_in_lines }
+
+  for (left, right) in pairs.couples(@floor, :everyone) {
+    (center, end) = if @floor.spot(left).is_central() { (left, right) } else { (right, left) }
+    toward_center = @floor.spot(end).direction_to(@floor.spot(center))
+
+    // The end walks forward and the center backs up, so an end who faced out stays an end.
+    if not faces_in(@floor, center) { @floor.exchange(center, end) }
+    @floor.face(center, toward_center)
+    @floor.face(end, toward_center)
+  }
+
+  @reshape_crosswise()
+  @end_beat(:straight)
+}
+
+// When its couples wheel half way round, each line folds into a box, with the seats that are drawn
+// in figures_for_boxes.stet. Left and right are as they'd be if the whole line faced in.
 const deal_left_inside = Move { to: [3, 0, 2, 1], turns: [2, 2, 2, 2] }
 const deal_right_inside = Move { to: [2, 1, 3, 0], turns: [2, 2, 2, 2] }
 const centers_change = Move { to: [0, 2, 1, 3] }
@@ -53,6 +72,10 @@ fn Routine.ferris_wheel(edit self) {
   @deal()
   proof dealing(start, @floor)
   spec dealt = @floor
+
+  // The lines are boxes by now, and the inside couples have to cross from one box to the other. So
+  // this splits the floor along its length, as lines would. Each half then has an inside dancer
+  // from each box, in its two middle seats.
   @move_halves(start_of_line(@floor), centers_change, centers_change)
   proof changing_centers(dealt, @floor)
   @end_detour(start, dancer => ferris_path(start, dancer))

@@ -135,15 +135,16 @@ pub fn couples(floor: Floor, who: Who) -> List<Pair> {
     invariant every i in 0..at { are_side_by_side(floor, lined_up[i].0, lined_up[i].1) }
 
     (one, other) = pair
-    if is_couple(floor, one, other) { continue }
-    if not is_couple(floor, other, one) { fail Refusal.not_a_couple(one, other) }
+    if has_on_right(floor, one, other) { continue }
+    if not has_on_right(floor, other, one) { fail Refusal.not_a_couple(one, other) }
     pair = (other, one)
   }
 
   found
 }
 
-fn is_couple(floor: Floor, left: Dancer, right: Dancer) -> Bool {
+// Whether `left` has `right` on the next spot to their right, facing the same way.
+fn has_on_right(floor: Floor, left: Dancer, right: Dancer) -> Bool {
   claim result
     == (are_side_by_side(floor, left, right)
       and floor.spot(left).distance_to(floor.spot(right), floor.facing(left).right) > 0)
