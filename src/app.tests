@@ -5,7 +5,7 @@ import ./pairs { Who }
 import ./reachable { reachable_floors }
 
 // Reading a line is slow, so this is a sample of the positions, with home first.
-fn some_floors() -> List<Floor> { reachable_floors().keys().chunks(61).map(chunk => chunk[0]) }
+fn some_floors() -> List<Floor> { reachable_floors().chunks(61).map(chunk => chunk[0]) }
 
 fn entered(floor: Floor, line: Str) -> App {
   var app = App { rng: random.new(1), sequence: Sequence.new(floor), motion: Motion.new(floor) }

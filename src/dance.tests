@@ -70,7 +70,7 @@ fn have_turned_by_sex(before: Floor, ended: Floor, who: Who) -> Bool {
 
 test "from every position, slide through stands in for star through, and turns each by their sex" {
   set_time_limit(120s)
-  for floor, _ in reachable_floors() {
+  for floor in reachable_floors() {
     for who in Who.all {
       slid = after(floor, Call { who, figure: :slide_through })
       starred = after(floor, Call { who, figure: :star_through })
@@ -297,7 +297,7 @@ test "from every position, the calls for couples part no couple that dances them
     :ferris_wheel,
   ]
   var seen = Set<Figure>()
-  for floor, _ in reachable_floors() {
+  for floor in reachable_floors() {
     for call in all_calls {
       if not figures.has(call.figure) { continue }
       together = side_by_side(after(floor, call) else continue)
@@ -313,7 +313,7 @@ test "from every position, the calls for couples part no couple that dances them
 test "every call from every position is danced or refused as the model says" {
   set_time_limit(120s)
   var disagreements = List<Text>()
-  for floor, _ in reachable_floors() {
+  for floor in reachable_floors() {
     before = bodies(floor)
     for call in all_calls {
       if after(floor, call).map(ended => bodies(ended)) != model.after(before, call) {

@@ -41,5 +41,5 @@ fn name_in_model(set: Bodies) -> Str {
 
 test "every position has the name that the model gives it" {
   set_time_limit(120s)
-  for floor, _ in reachable_floors() { expect name(floor) == name_in_model(bodies(floor)) }
+  for floor in reachable_floors() { expect name(floor) == name_in_model(bodies(floor)) }
 }

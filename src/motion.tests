@@ -61,7 +61,7 @@ test "in every call from every position, dancers go round each other rightly, an
 
   // This keeps the first example for each figure.
   var wrong = Map<Figure, Text>()
-  for floor, _ in reachable_floors() {
+  for floor in reachable_floors() {
     for call in all_calls {
       routine = dance.perform(floor, call) catch _ { continue }
       var start = floor
@@ -96,7 +96,7 @@ fn is_small_step(from: Pose, to: Pose) -> Bool {
 test "on a detour from any position, nobody jumps or spins, or walks through another dancer" {
   set_time_limit(120s)
   var seen = Set<Figure>()
-  for floor, _ in reachable_floors() {
+  for floor in reachable_floors() {
     for call in all_calls {
       routine = dance.perform(floor, call) catch _ { continue }
       if not routine.beats.any(beat => beat.swerves[0] is :detour(_, _)) { continue }

@@ -25,7 +25,7 @@ fn is_as_it_sounds(name: StrictName, before: Floor, ended: Floor) -> Bool {
 test "every strict name from every position is danced or refused as the model says" {
   set_time_limit(120s)
   var wrong = List<Text>()
-  for floor, _ in reachable_floors() {
+  for floor in reachable_floors() {
     before = bodies(floor)
     for name in StrictName.all {
       for who in Who.all {

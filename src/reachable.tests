@@ -1,36 +1,31 @@
-// There are few enough positions for a test to try every one.
+// There are few enough positions and calls for a test to try every one. These walks check the
+// solver, so they share no code with it.
 import ./calls { Call, all_calls }
 import ./dance
 import ./floor { Floor }
+import ./names { NamedCall, all_names }
+import ./pairs { Who }
 
-// Maps each floor that calls can reach from home to the floors that are one call before it.
-pub fn reachable_floors() -> Map<Floor, List<Floor>> {
-  var sources = Map<Floor, List<Floor>>(), waiting: List<Floor> = [Floor.home()]
-  sources[Floor.home()] = []
-  while waiting.pop() is some(from) {
-    for call in all_calls {
-      to = dance.after(from, call) else continue
-      if not sources.has(to) { waiting.push(to) }
-      sources.get_or_insert(to, []).push(from)
-    }
-  }
+// Every name, for every group of dancers.
+pub const every_call: List<NamedCall> =
+  Who.all.flat_map(who => all_names.map(name => NamedCall { who, name }))
 
-  sources
+// A call, and the floor at its other end.
+data Link { call: Call, floor: Floor }
+
+fn links_from(floor: Floor) -> List<Link> {
+  all_calls.filter_map(call => dance.after(floor, call).map(ended => Link { call, floor: ended }))
 }
 
-// Maps each of those floors that has a way home to a shortest one. This works backward from home,
-// where the solver works forward.
-pub fn ways_home() -> Map<Floor, List<Call>> {
-  sources = reachable_floors()
+// Maps each floor that links lead to from home to the fewest calls on the way, nearest first.
+fn walk_from_home(links_of: fn(Floor) -> List<Link>) -> Map<Floor, List<Call>> {
   var ways = Map<Floor, List<Call>>(), waiting = Deque.of([Floor.home()])
   ways[Floor.home()] = []
-  while waiting.pop_front() is some(to) {
-    for from in sources.get(to) else panic("it was reached") {
-      if ways.has(from) { continue }
-      first =
-        all_calls.first_where(call => dance.after(from, call) == to) else panic("a call led here")
-      ways[from] = [first] + (ways.get(to) else panic("it was added before it waited"))
-      waiting.push_back(from)
+  while waiting.pop_front() is some(floor) {
+    for link in links_of(floor) {
+      if ways.has(link.floor) { continue }
+      ways[link.floor] = (ways.get(floor) else panic("it was added before it waited")) + [link.call]
+      waiting.push_back(link.floor)
     }
   }
 
@@ -38,17 +33,24 @@ pub fn ways_home() -> Map<Floor, List<Call>> {
 }
 
 // Maps each floor that calls can reach to the fewest calls that lead there from home.
-pub fn ways_from_home() -> Map<Floor, List<Call>> {
-  var ways = Map<Floor, List<Call>>(), waiting = Deque.of([Floor.home()])
-  ways[Floor.home()] = []
-  while waiting.pop_front() is some(from) {
-    for call in all_calls {
-      to = dance.after(from, call) else continue
-      if ways.has(to) { continue }
-      ways[to] = (ways.get(from) else panic("it was added before it waited")) + [call]
-      waiting.push_back(to)
-    }
-  }
+pub fn ways_from_home() -> Map<Floor, List<Call>> { walk_from_home(links_from) }
 
+pub fn reachable_floors() -> List<Floor> { ways_from_home().keys() }
+
+// Maps each of those floors that has a way home to a shortest one, nearest first. This works
+// backward from home, where the solver works forward.
+pub fn ways_home() -> Map<Floor, List<Call>> {
+  var links_back = Map<Floor, List<Link>>()
+  _ = walk_from_home(floor => {
+    links = links_from(floor)
+    for link in links {
+      links_back.get_or_insert(link.floor, []).push(Link { ..link, floor })
+    }
+
+    links
+  })
+
+  var ways = walk_from_home(floor => links_back.get(floor) else panic("a call led here"))
+  for _, edit way in ways { way.reverse() }
   ways
 }

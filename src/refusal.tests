@@ -3,9 +3,8 @@ import ./calls { Call, all_calls }
 import ./dance
 import ./diagrams { bodies, sketch }
 import ./model { Bodies, at_wall, eighth, everyone, is_boy, is_called, is_lines, is_square }
-import ./names { NamedCall, all_names }
-import ./pairs { Who }
-import ./reachable { reachable_floors }
+import ./names { NamedCall }
+import ./reachable { every_call, reachable_floors }
 
 // The sentences that a refusal can have, with a star for each dancer who is named.
 table Sentence    | words: Str {
@@ -185,8 +184,7 @@ fn Complaint.is_fair(self, set: Bodies, call: NamedCall) -> Bool {
 test "every refusal from every position says something that's true" {
   set_time_limit(120s)
   var complaints = Map<Refusal, Complaint>(), unfair = List<Text>()
-  every_call = Who.all.flat_map(who => all_names.map(name => NamedCall { who, name }))
-  for floor, _ in reachable_floors() {
+  for floor in reachable_floors() {
     set = bodies(floor)
     for call in every_call {
       _ = dance.perform(floor, call.plain_call(floor)) catch refusal {

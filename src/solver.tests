@@ -26,24 +26,11 @@ test "each figure is hinted, where it's the shortest way" {
 
 test "every position has a way home, and the search finds the shortest" {
   set_time_limit(120s)
+  ways = ways_home()
+  expect ways.size == 65_024 and reachable_floors().all(floor => ways.has(floor))
 
-  // This works backward from home, where the search works forward.
-  sources = reachable_floors()
-  var reached = Set.of([Floor.home()]), farthest: List<Floor> = [Floor.home()], distance = 0
-  while farthest.last() is some(sample) {
-    expect way_home(sample)?.size == distance
-    var farther = List<Floor>()
-    for to in farthest {
-      for from in sources.get(to) else panic("it was reached") {
-        if not reached.has(from) { farther.push(from) }
-        reached.add(from)
-      }
-    }
-
-    farthest = farther
-    distance += 1
-  }
-
-  expect reached.size == sources.size
-  expect sources.size == 65_024
+  // A search is slow, so this tries one position at each distance.
+  var samples = Map<Int, Floor>()
+  for floor, way in ways { samples[way.size] = floor }
+  for distance, floor in samples { expect way_home(floor)?.size == distance }
 }

@@ -1,16 +1,13 @@
 import ./calls { all_calls }
 import ./names { all_names }
-
-fn every_call() -> List<NamedCall> {
-  Who.all.flat_map(who => all_names.map(name => NamedCall { who, name }))
-}
+import ./reachable { every_call }
 
 test "every call can be typed as the screen writes it" {
   for call in all_calls {
     expect parse(call.words()) == NamedCall { who: call.who, name: :plain(call.figure) }
   }
 
-  for call in every_call() { expect parse(call.words()) == call }
+  for call in every_call { expect parse(call.words()) == call }
 }
 
 test "callers' own spellings are understood" {
@@ -129,7 +126,7 @@ test "the other words for the dancers are no call either, unless they begin one 
 }
 
 test "a call that's cut short is never taken for another" {
-  for call in every_call() {
+  for call in every_call {
     title = call.name.title()
     for size in 0..title.size {
       typed = title.first_bytes(size)
