@@ -17,12 +17,13 @@ table other_spellings(name: Name) -> List<Text> {
 // A spelling can be cut down to its first letter, unless that would get in another call's way.
 table shortest_form(spelling: Str) -> Str {
   // Any less is a call for the girls, such as "girls c" for a circle.
-  "girls chain"      => "girls ch"
+  "girls chain"          => "girls ch"
   // Without a number, a square through is four hands.
-  "square through 2" => "s t 2"
-  "square through 3" => "s t 3"
-  "square through two" or "square through three" => "s t t"
-  else               => spelling.first_bytes(1)
+  "square through 2"     => "s t 2"
+  "square through 3"     => "s t 3"
+  "square through two"   => "s t t"
+  "square through three" => "s t t"
+  else                   => spelling.first_bytes(1)
 }
 
 // Splits a line into words, as the spellings write them. These changes apply to every name.
@@ -49,7 +50,8 @@ fn spellings_of(name: Name) -> List<Spelling> {
   })
 }
 
-// The names that the words could be short for, in the order of `all_names`.
+// The names that the words could be short for, in the order of `all_names`. It takes at least one
+// word to fit a name.
 pub fn names_fitting(words: [Text]) -> List<Name> {
   // "trade" is a whole name as well as the start of "trade by".
   typed = words.join(" ")
