@@ -31,7 +31,7 @@
 - Right and left through and ladies chain need each girl on a boy's right. Star through needs a boy facing a girl.
 - Slide through is accepted where pass through is, for the same dancers. Each two pass right shoulders, change spots and turn by rule 12, so two boys, or two girls, end facing opposite ways. But it's refused for leaving no way home if it would end in a square with two boys or two girls at every wall, one facing in and one out.
 - Square through 2 and 3, flutter wheel and lead right are accepted just where square through is, for the same dancers. In a flutter wheel the two left-hand dancers change spots, and end facing the other couple. In lead right each couple wheels a quarter right, and ends back to back with the other.
-- Circle to a line, veer left, dive through and swing through are only for everyone, from eight chain through position.
+- Circle to a line, veer left, dive through and swing through are only for everyone, from eight chain through position. Unlike real dancers, these never veer or swing into one long line, or four at a time.
   - Circle to a line: each outside couple and the couple that it faces make a line on the outside couple's side, facing in, with the inside couple on the left.
   - Veer left: each couple slides left and forward, into a two-faced line with the couple that it faced.
   - Dive through: the outside couples move into the center, and the inside couples move out and trade. Each inside couple must be a boy and a girl, either way round.
