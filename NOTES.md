@@ -20,7 +20,6 @@
 ## Other rules
 
 ### The dancers
-- Home means that everyone is on their own spot and facing in.
 - Left and right are the dancers' own. A couple may be of either sex, unless a rule here says otherwise.
 - "heads" means couples A and C, and in a square, boys A and C with whoever shares their walls. The sides are the other four.
 - Dancers who face across the square step into the middle for a call that needs them face to face. If only some of those called face in, the refusal names one who doesn't. Centers who finish a call with an empty wall before or behind them step out to it, unless the ends stand as in lines.
@@ -53,7 +52,7 @@
 - ? opens the help only while the line is empty.
 
 ### Rounds and notes
-- A session opens on an easy scramble. The shortest way home is 2 calls on easy, 3 or 4 on medium, and 5 to 7 on hard.
+- The shortest way home is 2 calls on easy, 3 or 4 on medium, and 5 to 7 on hard.
 - Hints, scrambles and shortest ways use all the calls. Easy and medium scrambles keep everyone in couples all the way, so only hard ones are mixed with swing through and run. A hint or a new round takes under a second.
 - Calling can go on after the dancers are home, and the sequence can be saved whenever they're home again. Hints don't stop it from being saved.
 - A note that the file already holds isn't added again.
